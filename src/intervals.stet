@@ -1,0 +1,46 @@
+// Stretches of time on the wall clock.
+
+pub const minutes_per_day = 24 * 60
+
+// The minutes from `start` up to, but not including, `end`. They count from 1970-01-01 00:00 on the
+// local clock, where every day runs from 00:00 to 24:00 even if the clocks change during it.
+pub data Interval { start: Int, end: Int } where start < end
+
+pub spec fn Interval.covers(self, minute: Int) -> Bool { @start <= minute < @end }
+
+pub spec fn any_covers(intervals: [Interval], minute: Int) -> Bool {
+  any interval in intervals { interval.covers(minute) }
+}
+
+// The pieces are in order, and no two of them touch, so none could be joined.
+pub spec fn are_apart(pieces: [Interval]) -> Bool {
+  every i in 0..pieces.size {
+    every j in 0..i { pieces[j].end < pieces[i].start }
+  }
+}
+
+pub fn Interval.overlaps(self, other: Interval) -> Bool {
+  @start < other.end and other.start < @end
+}
+
+// Returns what's left of the pieces outside `cut`.
+pub fn subtract(pieces: [Interval], cut: Interval) -> List<Interval> {
+  claim every minute: Int {
+    any_covers(result, minute) == (any_covers(pieces, minute) and not cut.covers(minute))
+  }
+
+  claim if are_apart(pieces) { are_apart(result) }
+
+  var left = List<Interval>()
+  for piece in pieces {
+    if piece.start < cut.start {
+      left.push(Interval { start: piece.start, end: min(piece.end, cut.start) })
+    }
+
+    if cut.end < piece.end {
+      left.push(Interval { start: max(piece.start, cut.end), end: piece.end })
+    }
+  }
+
+  left
+}
