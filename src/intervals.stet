@@ -6,6 +6,8 @@ pub const minutes_per_day = 24 * 60
 // local clock, where every day runs from 00:00 to 24:00 even if the clocks change during it.
 pub data Interval { start: Int, end: Int } where start < end
 
+Interval is Ordered
+
 pub spec fn Interval.covers(self, minute: Int) -> Bool { @start <= minute < @end }
 
 pub spec fn any_covers(intervals: [Interval], minute: Int) -> Bool {

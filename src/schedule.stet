@@ -1,0 +1,137 @@
+// What volunteers offer, and the dated shifts that it comes to.
+import time { DayNumber }
+import ./calendar { Pattern }
+import ./intervals { Interval, any_covers, minutes_per_day }
+
+// Minutes after the midnight that begins a day. Overnight hours end after `minutes_per_day`.
+pub data Hours { start: Int, end: Int }
+  where 0 <= start < minutes_per_day and start < end <= start + minutes_per_day
+
+pub const all_day = Hours { start: 0, end: minutes_per_day }
+
+// The same hours, beginning on each day that any of the patterns includes.
+pub data Slot { days: List<Pattern>, hours: Hours }
+
+pub data Phrase { offered: Slot }
+
+pub data Volunteer { name: Text, phrases: List<Phrase> = [] }
+
+// A day from 0001-01-01 to 9998-12-31. Overnight hours reach past a span's edges, so the calendar's
+// first and last years are kept for them.
+pub type SpanDay = Int where -719_162 <= it <= 2_932_531
+
+type SpanOrEve = Int where -719_163 <= it <= 2_932_531
+
+// The days to list, including both ends.
+pub data Span { first: SpanDay, last: SpanDay } where first <= last
+
+spec fn Span.covers(self, minute: Int) -> Bool {
+  @first * minutes_per_day <= minute < (@last + 1) * minutes_per_day
+}
+
+spec fn Hours.covers(self, day: Int, minute: Int) -> Bool {
+  @start <= minute - day * minutes_per_day < @end
+}
+
+spec fn Slot.covers(self, minute: Int) -> Bool {
+  any day: DayNumber { @begins_on(day) and @hours.covers(day, minute) }
+}
+
+spec fn Phrase.covers(self, minute: Int) -> Bool { @offered.covers(minute) }
+
+// The minute is one of those that come from this day's hours.
+spec fn Phrase.gives(self, day: DayNumber, minute: Int) -> Bool {
+  @offered.begins_on(day) and @offered.hours.covers(day, minute)
+}
+
+spec fn Phrase.has_shift(self, shift: Interval) -> Bool {
+  any day: SpanOrEve { @shifts_on(day).has(shift) }
+}
+
+spec fn Volunteer.is_available(self, minute: Int) -> Bool {
+  any phrase in @phrases { phrase.covers(minute) }
+}
+
+fn Span.interval(self) -> Interval {
+  Interval { start: @first * minutes_per_day, end: (@last + 1) * minutes_per_day }
+}
+
+fn Hours.on(self, day: DayNumber) -> Interval {
+  Interval { start: day * minutes_per_day + @start, end: day * minutes_per_day + @end }
+}
+
+fn Slot.begins_on(self, day: DayNumber) -> Bool {
+  claim result == any pattern in @days { pattern.includes(day) }
+
+  @days.any(pattern => pattern.includes(day))
+}
+
+// Returns the shifts that come from one day's hours. No span is involved.
+fn Phrase.shifts_on(self, day: SpanOrEve) -> List<Interval> {
+  claim every minute: Int { any_covers(result, minute) == @gives(day, minute) }
+
+  if @offered.begins_on(day) { [@offered.hours.on(day)] } else { [] }
+}
+
+fn Phrase.shifts(self, span: Span) -> List<Interval> {
+  claim every minute: Int {
+    if span.covers(minute) and @covers(minute) { any_covers(result, minute) }
+  }
+
+  claim every minute: Int {
+    if any_covers(result, minute) { @covers(minute) }
+  }
+
+  claim every shift: Interval {
+    result.has(shift) == (shift.overlaps(span.interval()) and @has_shift(shift))
+  }
+
+  var shifts = List<Interval>()
+
+  // The night before the span may run into it.
+  for day in span.first - 1..span.last + 1 {
+    invariant every minute: Int {
+      every earlier in span.first - 1..day {
+        if span.covers(minute) and @gives(earlier, minute) { any_covers(shifts, minute) }
+      }
+    }
+
+    invariant every minute: Int {
+      if any_covers(shifts, minute) { @covers(minute) }
+    }
+
+    invariant every shift: Interval {
+      shifts.has(shift)
+        == (shift.overlaps(span.interval())
+          and any earlier in span.first - 1..day { @shifts_on(earlier).has(shift) })
+    }
+
+    shifts.append(@shifts_on(day).filter(shift => shift.overlaps(span.interval())))
+  }
+
+  shifts
+}
+
+// Returns, in order, each shift that has any of its time in the span. None is cut to fit the span.
+pub fn Volunteer.shifts(self, span: Span) -> List<Interval> {
+  // Every minute that was offered is staffed.
+  claim every minute: Int {
+    if span.covers(minute) and @is_available(minute) { any_covers(result, minute) }
+  }
+
+  // Nobody is listed for any other minute, inside the span or outside it.
+  claim every minute: Int {
+    if any_covers(result, minute) { @is_available(minute) }
+  }
+
+  // The span only picks from shifts that don't depend on it.
+  claim every shift: Interval {
+    result.has(shift)
+      == (shift.overlaps(span.interval()) and any phrase in @phrases { phrase.has_shift(shift) })
+  }
+
+  var shifts = @phrases.flat_map(phrase => phrase.shifts(span))
+  shifts.sort()
+  shifts.dedup()
+  shifts
+}
