@@ -1,0 +1,65 @@
+fn hours_of(text: Str) -> (Int, Int) {
+  var words = Words(text)
+  hours = read_hours(edit words)
+  expect words.is_at("")
+  (hours.start, hours.end)
+}
+
+// Returns the text that the mistake points to, and its message.
+fn refusal(text: Str) -> Text {
+  _ = hours_of(text) catch Mistake(mistake) {
+    return "[{text[mistake.spot.start..mistake.spot.end]}] {mistake.message}"
+  }
+
+  "accepted"
+}
+
+test "hours within a day" {
+  expect hours_of("9am to 1:30PM") == (540, 810)
+  expect hours_of("09:00 to 13:30") == (540, 810)
+  expect hours_of("12:30am to 12:30pm") == (30, 750)
+  expect hours_of("noon to midnight") == (720, 1440)
+  expect hours_of("00:00 to 6am") == (0, 360)
+  expect hours_of(each("all day", "00:00 to 24:00", "00:00 to 00:00 next day")) == (0, 1440)
+}
+
+test "an end that's before the start is on the next day" {
+  expect hours_of(each("10pm to 6am", "22:00 to 06:00", "10pm to 6am next day")) == (1320, 1800)
+  expect hours_of("22:00 to 00:00") == (1320, 1440)
+  expect hours_of("8am to 8am next day") == (480, 1920)
+}
+
+test "both clocks agree on every minute" {
+  for minute in 1..minutes_per_day {
+    if minute == 720 { continue }
+    past = (minute % 60).zero_pad(2)
+    twelve_hour = "{(minute / 60 + 11) % 12 + 1}:{past}{if minute < 720 { "am" } else { "pm" }}"
+    expect hours_of("{twelve_hour} to midnight") == (minute, 1440)
+    expect hours_of("{(minute / 60).zero_pad(2)}:{past} to midnight") == (minute, 1440)
+  }
+}
+
+test "ambiguous hours are refused" {
+  expect refusal("10 to 6am").starts_with("[10] `10` could be morning or evening")
+  expect refusal("09:00 to 5:00").starts_with("[5:00] `5:00` could be morning or evening")
+  expect refusal("10:30 to 11pm").starts_with("[10:30] `10:30` could be morning or evening")
+  expect refusal("9am to 12:30").starts_with("[12:30] `12:30` could be morning or evening")
+  expect refusal("9am to 12pm") == "[12pm] `12pm` is read both ways: write `noon` or `midnight`"
+  expect refusal("12:00am to 6am").starts_with("[12:00am] `12:00am` is read both ways")
+  expect refusal("midnight to 6am").starts_with("[midnight] hours that begin at midnight")
+  expect refusal("24:00 to 06:00").starts_with("[24:00] hours that begin at midnight")
+  expect refusal("8am to 08:00am").starts_with("[08:00am] this could be no time or 24 hours")
+}
+
+test "malformed hours are refused" {
+  expect refusal("13pm to 6am") == "[13pm] with am or pm, hours run from 1 to 12"
+  expect refusal("0am to 6am") == "[0am] with am or pm, hours run from 1 to 12"
+  expect refusal("9:60am to noon") == "[9:60am] minutes run from 00 to 59"
+  expect refusal("22:00 to 24:01") == "[24:01] times run from 00:00 to 24:00"
+  expect refusal("22 to 06:00") == "[22] write this time as `22:00`"
+  expect refusal("9:5am to noon").starts_with("[9:5am] expected a time")
+  expect refusal("9am-5pm").starts_with("[9am-5pm] expected a time")
+  expect refusal("9am until 5pm") == "[until] expected `to`, but found `until`"
+  expect refusal("9am") == "[] expected `to`, but the line ends"
+  expect refusal("9am to 5pm next day").starts_with("[5pm next day] that's more than 24 hours")
+}
