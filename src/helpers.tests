@@ -1,0 +1,17 @@
+import ./roster { Rejected, read_roster }
+
+// Describes each mistake in a file, on a line that has its number, the text that it points to in
+// brackets, and its message.
+pub fn mistakes_in(file: [u8]) -> Text {
+  _ = read_roster(file) catch Rejected(rejected) {
+    return rejected.mistakes.map(each_line => {
+      spot = each_line.mistake.spot
+      "{each_line.number} [{each_line.line[spot.start..spot.end]}] {each_line.mistake.message}"
+    }).join("\n")
+  }
+
+  ""
+}
+
+// Describes the mistake in one volunteer's phrase.
+pub fn refusal(phrase: Str) -> Text { mistakes_in("Ana: {phrase}").trim_prefix("1 ") }

@@ -1,0 +1,65 @@
+// Reads a file of phrases.
+import unicode
+import ./read_phrase { read_phrase }
+import ./schedule { Volunteer }
+import ./words { Mistake, Spot, Words }
+
+pub data LineMistake { number: Int, line: Text, mistake: Mistake }
+
+// Has the first mistake of each line that has any.
+pub data Rejected { mistakes: List<LineMistake> }
+
+// Volunteers are kept by `unicode.name_key`, so that "ana" and "Ana" are one person.
+type Roster { volunteers: Map<Text, Volunteer> = Map() }
+
+pub const replacement_char: Char = '\u{fffd}'
+
+// This covers comments too, since a stray CR in one would hide the phrase after it.
+fn check_characters(line: Str) {
+  for (at, c) in unicode.char_indices(line) {
+    spot = Spot { start: at, end: at + c.utf8_size() }
+    if c == replacement_char { fail Mistake { spot, message: "this isn't valid UTF-8" } }
+    if c != '\t' and c.is_unsafe_to_print() {
+      fail Mistake { spot, message: "this is a control character, U+{Int(c).hex(4).upper_ascii()}" }
+    }
+  }
+}
+
+// Returns what comes before the first colon, unless that's the colon of a time such as 22:00.
+fn name_part(line: Str) -> Str? {
+  (before, some(after)) = line.cut(':') else return none
+  is_in_time = (before.bytes.last() is some(left) and left.is_digit())
+    and (after.bytes.first() is some(right) and right.is_digit())
+  if is_in_time { none } else { before }
+}
+
+fn Roster.add_line(edit self, whole_line: Str) {
+  check_characters(whole_line)
+  (line, _) = whole_line.cut('#')
+  first_word = Words(line).peek()
+  if first_word.text.is_empty() { return }
+
+  before_colon = name_part(line) else ""
+  name = unicode.words(before_colon).join(" ")
+  if name.is_empty() {
+    fail first_word.mistake("expected a name and a colon, such as `Ana:`")
+  }
+
+  edit volunteer = @volunteers.get_or_insert(unicode.name_key(name), Volunteer { name })
+  var words = Words(line, skipped: "{before_colon}:")
+  volunteer.phrases.push(read_phrase(edit words))
+}
+
+// Returns the volunteers in the order that they first appear.
+pub fn read_roster(file: [u8]) -> List<Volunteer> {
+  var roster = Roster {}, mistakes = List<LineMistake>()
+  text = file.utf8_lossy()
+  for index, line in text.trim_prefix("\u{feff}").lines() {
+    roster.add_line(line) catch Mistake(mistake) {
+      mistakes.push(LineMistake { number: index + 1, line, mistake })
+    }
+  }
+
+  if not mistakes.is_empty() { fail Rejected { mistakes } }
+  roster.volunteers.values()
+}
