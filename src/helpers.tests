@@ -4,10 +4,12 @@ import ./roster { Rejected, read_roster }
 // brackets, and its message.
 pub fn mistakes_in(file: [u8]) -> Text {
   _ = read_roster(file) catch Rejected(rejected) {
-    return rejected.mistakes.map(each_line => {
-      spot = each_line.mistake.spot
-      "{each_line.number} [{each_line.line[spot.start..spot.end]}] {each_line.mistake.message}"
-    }).join("\n")
+    return rejected.mistakes
+      .map(each_line => {
+        spot = each_line.mistake.spot
+        "{each_line.number} [{each_line.line[spot.start..spot.end]}] {each_line.mistake.message}"
+      })
+      .join("\n")
   }
 
   ""

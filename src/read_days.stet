@@ -18,7 +18,9 @@ fn read_weekday_run(edit words: Words) -> List<Weekday> {
 
   last_word = words.peek()
   last = read_weekday(edit words)
-  if last == first { fail last_word.mistake("this could be one day or the whole week") }
+  if last == first {
+    fail last_word.mistake("this could be one day or the whole week")
+  }
 
   var run = List<Weekday>()
   for step in 0..=(Int(last) - Int(first)).floor_mod(7) {

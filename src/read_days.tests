@@ -12,7 +12,8 @@ test "weekdays are listed, or run through the week" {
 
 test "doubtful weekdays are refused" {
   expect refusal("Friday, all day").starts_with("[Friday] this could be one week or every week")
-  expect refusal("every Mon through Mon, all day") == "[Mon] this could be one day or the whole week"
+  expect refusal("every Mon through Mon, all day")
+    == "[Mon] this could be one day or the whole week"
   expect refusal("every Tue and Mon through Wed, all day")
     == "[Mon through Wed] this repeats a weekday"
 }

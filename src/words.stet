@@ -21,7 +21,10 @@ pub fn Word.unexpected(self, wanted: Str) -> Mistake {
 fn scan_word(edit scanner: scan.Scanner) -> Word {
   _ = scanner.eat_chars_while(c => c.is_space())
   start = scanner.offset()
-  if not scanner.eat(",") { _ = scanner.eat_chars_while(c => c != ',' and not c.is_space()) }
+  if not scanner.eat(",") {
+    _ = scanner.eat_chars_while(c => c != ',' and not c.is_space())
+  }
+
   Word {
     text: scanner.text_since(start).lower_ascii(),
     spot: Spot { start, end: scanner.offset() },
