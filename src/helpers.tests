@@ -1,4 +1,7 @@
+import time { Date }
+import ./report { shift_text }
 import ./roster { Rejected, read_roster }
+import ./schedule { Span }
 
 // Describes each mistake in a file, on a line that has its number, the text that it points to in
 // brackets, and its message.
@@ -17,3 +20,12 @@ pub fn mistakes_in(file: [u8]) -> Text {
 
 // Describes the mistake in one volunteer's phrase.
 pub fn refusal(phrase: Str) -> Text { mistakes_in("Ana: {phrase}").trim_prefix("1 ") }
+
+pub fn day_of(date: Str) -> Int { (Date.parse(date) else panic("not a date")).day_number() }
+
+// Lists the shifts of a file's first volunteer, as they're printed.
+pub fn shifts_in(file: Str, first: Str, last: Str) -> List<Text> {
+  volunteer = read_roster(file).first() else return []
+  volunteer.shifts(Span { first: day_of(first), last: day_of(last) })
+    .map(shift => shift_text(shift))
+}

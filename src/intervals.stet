@@ -26,7 +26,7 @@ pub fn Interval.overlaps(self, other: Interval) -> Bool {
 }
 
 // Returns what's left of the pieces outside `cut`.
-pub fn subtract(pieces: [Interval], cut: Interval) -> List<Interval> {
+fn subtract(pieces: [Interval], cut: Interval) -> List<Interval> {
   claim every minute: Int {
     any_covers(result, minute) == (any_covers(pieces, minute) and not cut.covers(minute))
   }
@@ -45,4 +45,16 @@ pub fn subtract(pieces: [Interval], cut: Interval) -> List<Interval> {
   }
 
   left
+}
+
+pub fn subtract_all(take pieces: List<Interval>, cuts: [Interval]) -> List<Interval> {
+  claim every minute: Int {
+    any_covers(result, minute) == (any_covers(old pieces, minute) and not any_covers(cuts, minute))
+  }
+
+  claim if are_apart(old pieces) { are_apart(result) }
+
+  for cut in cuts { pieces = subtract(pieces, cut) }
+
+  pieces
 }

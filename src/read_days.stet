@@ -47,6 +47,12 @@ fn read_weekdays(edit words: Words) -> List<Weekday> {
   }
 }
 
+// After `except`, a weekday needs no `every`.
+pub fn read_excluded_days(edit words: Words) -> List<Pattern> {
+  if weekday_named(words.peek()) is none { return read_days(edit words) }
+  [Pattern { rhythm: :weekly(read_weekdays(edit words)) }]
+}
+
 pub fn read_days(edit words: Words) -> List<Pattern> {
   first_word = words.next()
   if weekday_named(first_word) is not none {

@@ -1,7 +1,7 @@
 // What volunteers offer, and the dated shifts that it comes to.
 import time { DayNumber }
 import ./calendar { Pattern }
-import ./intervals { Interval, any_covers, minutes_per_day }
+import ./intervals { Interval, any_covers, are_apart, minutes_per_day, subtract_all }
 
 // Minutes after the midnight that begins a day. Overnight hours end after `minutes_per_day`.
 pub data Hours { start: Int, end: Int }
@@ -12,7 +12,7 @@ pub const all_day = Hours { start: 0, end: minutes_per_day }
 // The same hours, beginning on each day that any of the patterns includes.
 pub data Slot { days: List<Pattern>, hours: Hours }
 
-pub data Phrase { offered: Slot }
+pub data Phrase { offered: Slot, exclusions: List<Slot> = [] }
 
 pub data Volunteer { name: Text, phrases: List<Phrase> = [] }
 
@@ -37,11 +37,19 @@ spec fn Slot.covers(self, minute: Int) -> Bool {
   any day: DayNumber { @begins_on(day) and @hours.covers(day, minute) }
 }
 
-spec fn Phrase.covers(self, minute: Int) -> Bool { @offered.covers(minute) }
+spec fn any_slot_covers(slots: [Slot], minute: Int) -> Bool {
+  any slot in slots { slot.covers(minute) }
+}
+
+spec fn Phrase.covers(self, minute: Int) -> Bool {
+  @offered.covers(minute) and not any_slot_covers(@exclusions, minute)
+}
 
 // The minute is one of those that come from this day's hours.
 spec fn Phrase.gives(self, day: DayNumber, minute: Int) -> Bool {
-  @offered.begins_on(day) and @offered.hours.covers(day, minute)
+  @offered.begins_on(day)
+    and @offered.hours.covers(day, minute)
+    and not any_slot_covers(@exclusions, minute)
 }
 
 spec fn Phrase.has_shift(self, shift: Interval) -> Bool {
@@ -66,11 +74,50 @@ fn Slot.begins_on(self, day: DayNumber) -> Bool {
   @days.any(pattern => pattern.includes(day))
 }
 
+// Returns all of the slot's time that hours beginning on `day` could meet. Either may be overnight,
+// so that takes in the days on both sides.
+fn Slot.intervals_around(self, day: SpanOrEve) -> List<Interval> {
+  claim every minute: Int {
+    if day * minutes_per_day <= minute < (day + 2) * minutes_per_day {
+      any_covers(result, minute) == @covers(minute)
+    }
+  }
+
+  var intervals = List<Interval>()
+  if @begins_on(day - 1) { intervals.push(@hours.on(day - 1)) }
+  if @begins_on(day) { intervals.push(@hours.on(day)) }
+  if @begins_on(day + 1) { intervals.push(@hours.on(day + 1)) }
+  intervals
+}
+
 // Returns the shifts that come from one day's hours. No span is involved.
 fn Phrase.shifts_on(self, day: SpanOrEve) -> List<Interval> {
   claim every minute: Int { any_covers(result, minute) == @gives(day, minute) }
 
-  if @offered.begins_on(day) { [@offered.hours.on(day)] } else { [] }
+  // A shift is split only where time is taken out of it.
+  claim are_apart(result)
+  claim every shift in result {
+    @offered.hours.covers(day, shift.start) and @offered.hours.covers(day, shift.end - 1)
+  }
+
+  if not @offered.begins_on(day) { return [] }
+
+  var pieces: List<Interval> = [@offered.hours.on(day)]
+  for at, exclusion in @exclusions {
+    invariant are_apart(pieces)
+    invariant every minute: Int {
+      any_covers(pieces, minute)
+        == (@offered.hours.covers(day, minute) and not any_slot_covers(@exclusions[..at], minute))
+    }
+
+    pieces = subtract_all(pieces, exclusion.intervals_around(day))
+  }
+
+  prove every piece in pieces {
+    any_covers(pieces, piece.start) and any_covers(pieces, piece.end - 1)
+  }
+
+  pieces
 }
 
 fn Phrase.shifts(self, span: Span) -> List<Interval> {
