@@ -20,9 +20,16 @@ pub fn weekday_of(day: DayNumber) -> Weekday {
 
 pub type Rhythm = daily | weekly(List<Weekday>)
 
-pub data Pattern { rhythm: Rhythm }
+// The days of a rhythm from `first` to `last`, including both. By default that's the whole
+// calendar.
+pub data Pattern { rhythm: Rhythm, first: DayNumber = -719_528, last: DayNumber = 2_932_896 }
 
 pub fn Pattern.includes(self, day: DayNumber) -> Bool {
+  claim if result { @first <= day <= @last }
+  claim if @rhythm is :daily { result == (@first <= day <= @last) }
+
+  if not (@first <= day <= @last) { return false }
+
   match @rhythm {
     :daily => true
     :weekly(weekdays) => weekdays.has(weekday_of(day))

@@ -1,5 +1,6 @@
 // Reads days, such as "every Monday and Friday".
-import ./calendar { Pattern, Weekday }
+import time { Date, DayNumber }
+import ./calendar { Pattern, Rhythm, Weekday }
 import ./words { Mistake, Word, Words }
 
 pub fn weekday_named(word: Word) -> Weekday? {
@@ -47,19 +48,71 @@ fn read_weekdays(edit words: Words) -> List<Weekday> {
   }
 }
 
-// After `except`, a weekday needs no `every`.
-pub fn read_excluded_days(edit words: Words) -> List<Pattern> {
-  if weekday_named(words.peek()) is none { return read_days(edit words) }
-  [Pattern { rhythm: :weekly(read_weekdays(edit words)) }]
+// This is true of a date in a wrong form too, such as 1/8/2027, so that the error shows the right
+// one.
+pub fn looks_like_date(word: Word) -> Bool {
+  word.begins_with_digit() and (word.text.has('-') or word.text.has('/'))
+}
+
+fn read_date(edit words: Words) -> DayNumber {
+  word = words.next()
+  if Date.parse(word.text) is some(date) { return date.day_number() }
+
+  shape = word.text.bytes.map(byte => if byte.is_digit() { '0' } else { byte })
+  if shape == "0000-00-00".bytes { fail word.mistake("there's no such date") }
+  fail word.unexpected("a date as YYYY-MM-DD")
+}
+
+fn read_last_date(edit words: Words, first: DayNumber) -> DayNumber {
+  word = words.peek()
+  last = read_date(edit words)
+  if last < first {
+    fail word.mistake("this is before the first date, {Date.from_day_number(first)}")
+  }
+
+  last
+}
+
+// Reads "2027-01-08 and 2027-02-01 through 2027-02-07".
+fn read_dates(edit words: Words) -> List<Pattern> {
+  var patterns = List<Pattern>()
+  loop {
+    first = read_date(edit words)
+    last = if words.eat("through") { read_last_date(edit words, first) } else { first }
+    patterns.push(Pattern { rhythm: :daily, first, last })
+    if not words.eat("and") { return patterns }
+  }
+}
+
+// Reads the `starting` and `ending` that may follow a rhythm.
+fn read_bounds(edit words: Words, take rhythm: Rhythm) -> Pattern {
+  var pattern = Pattern { rhythm }
+  if words.eat("starting") { pattern.first = read_date(edit words) }
+  if words.eat("ending") { pattern.last = read_last_date(edit words, pattern.first) }
+  pattern
+}
+
+// Reads what follows `every`.
+fn read_repeating(edit words: Words) -> Pattern {
+  if words.eat("day") { return read_bounds(edit words, :daily) }
+
+  weekdays = read_weekdays(edit words)
+  read_bounds(edit words, :weekly(weekdays))
 }
 
 pub fn read_days(edit words: Words) -> List<Pattern> {
-  first_word = words.next()
-  if weekday_named(first_word) is not none {
-    fail first_word.mistake("this could be one week or every week: write `every`, or a date")
+  word = words.peek()
+  if looks_like_date(word) { return read_dates(edit words) }
+  if words.eat("every") { return [read_repeating(edit words)] }
+  if weekday_named(word) is not none {
+    fail word.mistake("this could be one week or every week: write `every`, or a date")
   }
 
-  if first_word.text != "every" { fail first_word.unexpected("days, such as `every Friday`") }
+  fail word.unexpected("days, such as `every Friday`")
+}
 
-  [Pattern { rhythm: if words.eat("day") { :daily } else { :weekly(read_weekdays(edit words)) } }]
+// After `except`, a weekday needs no `every`.
+pub fn read_excluded_days(edit words: Words) -> List<Pattern> {
+  if weekday_named(words.peek()) is none { return read_days(edit words) }
+  [read_repeating(edit words)]
 }

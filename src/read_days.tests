@@ -1,4 +1,4 @@
-import ./helpers { refusal }
+import ./helpers { refusal, shifts_in }
 
 fn weekdays_of(text: Str) -> Text {
   var words = Words(text)
@@ -16,4 +16,37 @@ test "doubtful weekdays are refused" {
     == "[Mon] this could be one day or the whole week"
   expect refusal("every Tue and Mon through Wed, all day")
     == "[Mon through Wed] this repeats a weekday"
+}
+
+// Returns the dates that some days come to, separated by spaces.
+fn dates_of(days: Str, first: Str, last: Str) -> Text {
+  shifts_in("Ana: {days}, all day", first, last).map(shift => Text(shift[4..14])).join(" ")
+}
+
+test "dates and ranges of them include both ends" {
+  expect dates_of("2027-01-08 and 2026-12-31 through 2027-01-02", "2026-01-01", "2028-01-01")
+    == "2026-12-31 2027-01-01 2027-01-02 2027-01-08"
+}
+
+test "`starting` and `ending` include their dates" {
+  expect dates_of("every Friday starting 2027-01-08 ending 2027-01-22", "2026-01-01", "2028-01-01")
+    == "2027-01-08 2027-01-15 2027-01-22"
+  expect dates_of("every day ending 2027-01-02", "2027-01-01", "2027-02-01")
+    == "2027-01-01 2027-01-02"
+}
+
+test "a shift that begins on the ending date runs to its end" {
+  expect shifts_in("Ana: every Friday ending 2027-01-08, 10pm to 6am", "2027-01-09", "2027-02-01")
+    == ["Fri 2027-01-08 22:00 to Sat 2027-01-09 06:00"]
+}
+
+test "wrong dates are refused" {
+  expect refusal("2027-02-29, all day") == "[2027-02-29] there's no such date"
+  expect refusal("1/8/2027, all day").starts_with("[1/8/2027] expected a date as YYYY-MM-DD")
+  expect refusal("2027-01-08 through 2027-01-07, all day")
+    == "[2027-01-07] this is before the first date, 2027-01-08"
+  expect refusal("every day starting 2027-01-08 ending 2027-01-07, all day")
+    == "[2027-01-07] this is before the first date, 2027-01-08"
+  expect refusal("every day, all day, starting 2027-01-08")
+    .starts_with("[starting] this goes straight")
 }

@@ -57,14 +57,6 @@ fn ClockTime.is_ambiguous_beside(self, other: ClockTime) -> Bool {
   @clock is :twenty_four_hour and other.clock is :twelve_hour and 1 <= @minute / 60 <= 12
 }
 
-// Tells hours from days. A word such as 2027-01-08 or 1/8 is taken for an attempt at a date.
-pub fn looks_like_time(word: Word) -> Bool {
-  if word.text == "noon" or word.text == "midnight" { return true }
-  (word.text.bytes.first() is some(first) and first.is_digit())
-    and not word.text.has('-')
-    and not word.text.has('/')
-}
-
 pub fn read_hours(edit words: Words) -> Hours {
   if words.eat("all") {
     words.demand("day")

@@ -1,9 +1,15 @@
 // Reads what follows a volunteer's name.
 import ./calendar { Pattern }
-import ./read_days { read_days, read_excluded_days, weekday_named }
-import ./read_hours { looks_like_time, read_hours }
+import ./read_days { looks_like_date, read_days, read_excluded_days, weekday_named }
+import ./read_hours { read_hours }
 import ./schedule { Phrase, Slot, all_day }
-import ./words { Words }
+import ./words { Word, Words }
+
+fn looks_like_time(word: Word) -> Bool {
+  word.text == "noon"
+    or word.text == "midnight"
+    or (word.begins_with_digit() and not looks_like_date(word))
+}
 
 // Reads "2am to 3am", "Saturday" or "Saturday from 2am to 3am".
 fn read_exclusion(edit words: Words) -> Slot {
@@ -25,6 +31,10 @@ pub fn read_phrase(edit words: Words) -> Phrase {
 
   var phrase = Phrase { offered: Slot { days, hours: read_hours(edit words) } }
   while words.eat(",") {
+    if words.is_at("starting") or words.is_at("ending") {
+      fail words.peek().mistake("this goes straight after the days that it limits, with no comma")
+    }
+
     words.demand("except")
     phrase.exclusions.push(read_exclusion(edit words))
   }

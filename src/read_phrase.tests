@@ -11,7 +11,8 @@ fn friday_night(exclusions: Str) -> List<Text> {
 }
 
 test "excluding Saturday ends Friday's overnight shift at midnight" {
-  expect friday_night(each("Saturday", "every Saturday")) == ["Fri 2027-01-08 22:00 to 24:00"]
+  expect friday_night(each("Saturday", "every Saturday", "2027-01-09"))
+    == ["Fri 2027-01-08 22:00 to 24:00"]
 }
 
 test "excluding Friday leaves the hours after midnight" {
@@ -20,7 +21,7 @@ test "excluding Friday leaves the hours after midnight" {
 }
 
 test "excluding an hour in the middle splits a shift in two" {
-  expect friday_night(each("2am to 3am", "Saturday from 2am to 3am"))
+  expect friday_night(each("2am to 3am", "Saturday from 2am to 3am", "2027-01-09 from 2am to 3am"))
     == ["Fri 2027-01-08 22:00 to Sat 2027-01-09 02:00", "Sat 2027-01-09 03:00 to 06:00"]
 }
 

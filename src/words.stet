@@ -11,6 +11,10 @@ pub data Word { text: Text, spot: Spot }
 
 pub type Words { scanner: scan.Scanner, next_word: Word, last_end: Size }
 
+pub fn Word.begins_with_digit(self) -> Bool {
+  @text.bytes.first() is some(byte) and byte.is_digit()
+}
+
 pub fn Word.mistake(self, message: Str) -> Mistake { Mistake { spot: @spot, message } }
 
 pub fn Word.unexpected(self, wanted: Str) -> Mistake {
