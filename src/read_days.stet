@@ -1,6 +1,6 @@
 // Reads days, such as "every Monday and Friday".
 import time { Date, DayNumber }
-import ./calendar { Pattern, Rhythm, Weekday }
+import ./calendar { Pattern, Rhythm, Weekday, weekday_of }
 import ./words { Mistake, Word, Words }
 
 pub fn weekday_named(word: Word) -> Weekday? {
@@ -84,17 +84,42 @@ fn read_dates(edit words: Words) -> List<Pattern> {
   }
 }
 
+fn read_ending(edit words: Words, take pattern: Pattern) -> Pattern {
+  if words.eat("ending") { pattern.last = read_last_date(edit words, pattern.first) }
+  pattern
+}
+
 // Reads the `starting` and `ending` that may follow a rhythm.
 fn read_bounds(edit words: Words, take rhythm: Rhythm) -> Pattern {
   var pattern = Pattern { rhythm }
   if words.eat("starting") { pattern.first = read_date(edit words) }
-  if words.eat("ending") { pattern.last = read_last_date(edit words, pattern.first) }
-  pattern
+  read_ending(edit words, pattern)
+}
+
+// Reads what follows `every other`. The starting date has to be on the first weekday named, since
+// "every other Saturday and Sunday" from a Sunday could mean whole weekends or split ones.
+fn read_alternate(edit words: Words) -> Pattern {
+  weekdays = read_weekdays(edit words)
+  if not words.eat("starting") {
+    fail words.peek().unexpected("`starting` and a date, to say which weeks are meant")
+  }
+
+  date_word = words.peek()
+  first = read_date(edit words)
+  if weekday_of(first) != weekdays[0] {
+    fail date_word.mistake(
+      "this is a {weekday_of(first).title}, but alternate weeks start on the first weekday named, "
+        + "which is {weekdays[0].title}"
+    )
+  }
+
+  read_ending(edit words, Pattern { rhythm: :alternate(weekdays), first })
 }
 
 // Reads what follows `every`.
 fn read_repeating(edit words: Words) -> Pattern {
   if words.eat("day") { return read_bounds(edit words, :daily) }
+  if words.eat("other") { return read_alternate(edit words) }
 
   weekdays = read_weekdays(edit words)
   read_bounds(edit words, :weekly(weekdays))

@@ -50,3 +50,27 @@ test "wrong dates are refused" {
   expect refusal("every day, all day, starting 2027-01-08")
     .starts_with("[starting] this goes straight")
 }
+
+// 2026 has 53 ISO weeks, so counting odd and even week numbers would slip here.
+test "alternate weeks keep their rhythm across New Year's" {
+  expect dates_of("every other Friday starting 2026-12-04", "2026-01-01", "2027-01-31")
+    == "2026-12-04 2026-12-18 2027-01-01 2027-01-15 2027-01-29"
+}
+
+test "alternate weeks are the same wherever the span begins" {
+  first = each("2027-01-02", "2027-01-08", "2027-01-09", "2027-01-15")
+  expect dates_of("every other Friday starting 2016-12-16", first, "2027-01-31")
+    == "2027-01-15 2027-01-29"
+}
+
+test "alternate weeks run from the first weekday named" {
+  days = "every other Sunday and Monday starting 2027-01-03 ending 2027-01-17"
+  expect dates_of(days, "2026-12-01", "2027-03-01") == "2027-01-03 2027-01-04 2027-01-17"
+}
+
+test "alternate weeks need a starting date, on their first weekday" {
+  expect refusal("every other Friday, all day").starts_with("[,] expected `starting` and a date")
+  expect refusal("every other Saturday and Sunday starting 2027-01-10, all day")
+    == "[2027-01-10] this is a Sunday, but alternate weeks start on the first weekday named, "
+      + "which is Saturday"
+}
