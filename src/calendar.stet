@@ -18,11 +18,32 @@ pub fn weekday_of(day: DayNumber) -> Weekday {
   Weekday.all[Date.from_day_number(day).weekday() - 1]
 }
 
+pub type Ordinal = first | second | third | fourth | fifth | last
+
+// Says whether the date is, say, the third of its weekday in its month.
+fn Ordinal.describes(self, date: Date) -> Bool {
+  // A weekday is the month's last if it next comes in another month.
+  claim if self is :last and date.plus_days(7) is some(next) {
+    result == (next.month != date.month)
+  }
+
+  // It's the third if it came two weeks ago in this month, and three weeks ago in another.
+  claim if self is not :last {
+    result == (date.day - 7 * Int(self) >= 1 and date.day - 7 * (Int(self) + 1) < 1)
+  }
+
+  if self is :last {
+    return date.day + 7 > time.days_in_month(date.year, date.month)
+  }
+
+  (date.day - 1) / 7 == Int(self)
+}
+
 pub type Rhythm =
   | daily
   | weekly(List<Weekday>)
-  // In the seven days from the pattern's first, and not in the next seven.
-  | alternate(List<Weekday>)
+  | alternate(List<Weekday>)  // Every second week, counted from the pattern's first day.
+  | monthly(List<Ordinal>, Weekday)
 
 // The days of a rhythm from `first` to `last`, including both. By default that's the whole
 // calendar.
@@ -35,12 +56,20 @@ pub fn Pattern.includes(self, day: DayNumber) -> Bool {
     result == weekdays.has(weekday_of(day))
   }
 
+  claim if @rhythm is :monthly(ordinals, weekday) and @first <= day <= @last {
+    result
+      == (weekday == weekday_of(day)
+        and any ordinal in ordinals { ordinal.describes(Date.from_day_number(day)) })
+  }
+
   if not (@first <= day <= @last) { return false }
 
   match @rhythm {
     :daily => true
     :weekly(weekdays) => weekdays.has(weekday_of(day))
     :alternate(weekdays) => weekdays.has(weekday_of(day)) and (day - @first) / 7 % 2 == 0
+    :monthly(ordinals, weekday) => weekday == weekday_of(day)
+      and ordinals.any(ordinal => ordinal.describes(Date.from_day_number(day)))
   }
 }
 

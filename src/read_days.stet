@@ -1,6 +1,6 @@
 // Reads days, such as "every Monday and Friday".
 import time { Date, DayNumber }
-import ./calendar { Pattern, Rhythm, Weekday, weekday_of }
+import ./calendar { Ordinal, Pattern, Rhythm, Weekday, weekday_of }
 import ./words { Mistake, Word, Words }
 
 pub fn weekday_named(word: Word) -> Weekday? {
@@ -120,15 +120,39 @@ fn read_alternate(edit words: Words) -> Pattern {
 fn read_repeating(edit words: Words) -> Pattern {
   if words.eat("day") { return read_bounds(edit words, :daily) }
   if words.eat("other") { return read_alternate(edit words) }
+  if Ordinal.from_name(words.peek().text) is not none {
+    fail words.peek().mistake(
+      "this could count weeks or days of the month: write `every other Friday` "
+        + "or `the second Friday of each month`"
+    )
+  }
 
   weekdays = read_weekdays(edit words)
   read_bounds(edit words, :weekly(weekdays))
+}
+
+// Reads "first and third Monday of each month".
+fn read_monthly(edit words: Words) -> Pattern {
+  var ordinals = List<Ordinal>()
+  loop {
+    word = words.next()
+    ordinal =
+      Ordinal.from_name(word.text) else fail word.unexpected("`first` to `fifth`, or `last`")
+    if ordinals.has(ordinal) { fail word.mistake("this repeats a week of the month") }
+    ordinals.push(ordinal)
+    if not words.eat("and") { break }
+  }
+
+  weekday = read_weekday(edit words)
+  words.demand("of each month")
+  read_bounds(edit words, :monthly(ordinals, weekday))
 }
 
 pub fn read_days(edit words: Words) -> List<Pattern> {
   word = words.peek()
   if looks_like_date(word) { return read_dates(edit words) }
   if words.eat("every") { return [read_repeating(edit words)] }
+  if words.eat("the") { return [read_monthly(edit words)] }
   if weekday_named(word) is not none {
     fail word.mistake("this could be one week or every week: write `every`, or a date")
   }

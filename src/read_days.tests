@@ -74,3 +74,32 @@ test "alternate weeks need a starting date, on their first weekday" {
     == "[2027-01-10] this is a Sunday, but alternate weeks start on the first weekday named, "
       + "which is Saturday"
 }
+
+test "the last weekday of long, short and leap months" {
+  last_tuesday = "the last Tuesday of each month"
+  expect dates_of(last_tuesday, "2026-12-01", "2027-04-30")
+    == "2026-12-29 2027-01-26 2027-02-23 2027-03-30 2027-04-27"
+  expect dates_of(last_tuesday, "2028-02-01", "2028-02-29") == "2028-02-29"
+  expect dates_of("the last Monday of each month", "2100-02-01", "2100-03-01") == "2100-02-22"
+}
+
+test "counted weekdays of the month" {
+  expect dates_of("the first and third Monday of each month", "2027-02-01", "2027-03-07")
+    == "2027-02-01 2027-02-15 2027-03-01"
+  expect dates_of("the second and fourth Sunday of each month", "2027-02-01", "2027-02-28")
+    == "2027-02-14 2027-02-28"
+}
+
+test "a month without a fifth Friday is passed over" {
+  expect dates_of("the fifth Friday of each month", "2027-01-01", "2027-06-30")
+    == "2027-01-29 2027-04-30"
+}
+
+test "doubtful days of the month are refused" {
+  expect refusal("every second Friday, all day").starts_with("[second] this could count weeks")
+  expect refusal("the last Tuesday, all day") == "[,] expected `of each month`, but found `,`"
+  expect refusal("the last and last Tuesday of each month, all day")
+    == "[last] this repeats a week of the month"
+  expect refusal("the first and sixth Tuesday of each month, all day")
+    .starts_with("[sixth] expected `first` to `fifth`, or `last`")
+}
