@@ -39,11 +39,24 @@ fn Ordinal.describes(self, date: Date) -> Bool {
   (date.day - 1) / 7 == Int(self)
 }
 
+pub data MonthDay { month: Int, day: Int }
+
+MonthDay is Ordered
+
+// The same dates in every year. It runs across New Year's if `last` is earlier than `first`.
+pub data Season { first: MonthDay, last: MonthDay }
+
+fn Season.includes(self, date: Date) -> Bool {
+  day = MonthDay { month: date.month, day: date.day }
+  if @first <= @last { @first <= day <= @last } else { @first <= day or day <= @last }
+}
+
 pub type Rhythm =
   | daily
   | weekly(List<Weekday>)
   | alternate(List<Weekday>)  // Every second week, counted from the pattern's first day.
   | monthly(List<Ordinal>, Weekday)
+  | yearly(List<Season>)
 
 // The days of a rhythm from `first` to `last`, including both. By default that's the whole
 // calendar.
@@ -70,6 +83,7 @@ pub fn Pattern.includes(self, day: DayNumber) -> Bool {
     :alternate(weekdays) => weekdays.has(weekday_of(day)) and (day - @first) / 7 % 2 == 0
     :monthly(ordinals, weekday) => weekday == weekday_of(day)
       and ordinals.any(ordinal => ordinal.describes(Date.from_day_number(day)))
+    :yearly(seasons) => seasons.any(season => season.includes(Date.from_day_number(day)))
   }
 }
 

@@ -1,6 +1,6 @@
 // Reads days, such as "every Monday and Friday".
 import time { Date, DayNumber }
-import ./calendar { Ordinal, Pattern, Rhythm, Weekday, weekday_of }
+import ./calendar { MonthDay, Ordinal, Pattern, Rhythm, Season, Weekday, weekday_of }
 import ./words { Mistake, Word, Words }
 
 pub fn weekday_named(word: Word) -> Weekday? {
@@ -84,6 +84,52 @@ fn read_dates(edit words: Words) -> List<Pattern> {
   }
 }
 
+// Accepts a month's name or its first three letters. January is 1.
+fn month_named(word: Word) -> Int? {
+  time.month_names
+    .find_where(name => {
+      word.text == name.lower_ascii() or word.text == name.first_bytes(3).lower_ascii()
+    })
+    .map(index => index + 1)
+}
+
+fn read_month_day(edit words: Words) -> MonthDay {
+  month_word = words.next()
+  month = month_named(month_word) else fail month_word.unexpected("a month, such as `December`")
+  day_word = words.next()
+  day = day_word.text.parse_digits(10)
+    else fail day_word.unexpected("a day of the month, such as `24`")
+
+  leap_year = 2000
+  if Date.of(leap_year, month, day) is none {
+    fail Mistake { spot: words.since(month_word), message: "there's no such date" }
+  }
+
+  MonthDay { month, day }
+}
+
+// Reads "July 4 and December 24 through January 1".
+fn read_seasons(edit words: Words) -> List<Season> {
+  var seasons = List<Season>()
+  loop {
+    first_word = words.peek()
+    first = read_month_day(edit words)
+    var last = first
+    if words.eat("through") {
+      last = read_month_day(edit words)
+      if last == first {
+        fail Mistake {
+          spot: words.since(first_word),
+          message: "this could be one day or the whole year",
+        }
+      }
+    }
+
+    seasons.push(Season { first, last })
+    if not words.eat("and") { return seasons }
+  }
+}
+
 fn read_ending(edit words: Words, take pattern: Pattern) -> Pattern {
   if words.eat("ending") { pattern.last = read_last_date(edit words, pattern.first) }
   pattern
@@ -120,6 +166,11 @@ fn read_alternate(edit words: Words) -> Pattern {
 fn read_repeating(edit words: Words) -> Pattern {
   if words.eat("day") { return read_bounds(edit words, :daily) }
   if words.eat("other") { return read_alternate(edit words) }
+  if month_named(words.peek()) is not none {
+    seasons = read_seasons(edit words)
+    return read_bounds(edit words, :yearly(seasons))
+  }
+
   if Ordinal.from_name(words.peek().text) is not none {
     fail words.peek().mistake(
       "this could count weeks or days of the month: write `every other Friday` "
@@ -155,6 +206,12 @@ pub fn read_days(edit words: Words) -> List<Pattern> {
   if words.eat("the") { return [read_monthly(edit words)] }
   if weekday_named(word) is not none {
     fail word.mistake("this could be one week or every week: write `every`, or a date")
+  }
+
+  if month_named(word) is not none {
+    fail word.mistake(
+      "this could be one year or every year: write `every`, or a date as YYYY-MM-DD"
+    )
   }
 
   fail word.unexpected("days, such as `every Friday`")

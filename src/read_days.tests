@@ -103,3 +103,22 @@ test "doubtful days of the month are refused" {
   expect refusal("the first and sixth Tuesday of each month, all day")
     .starts_with("[sixth] expected `first` to `fifth`, or `last`")
 }
+
+test "yearly dates come round each year, and may run across New Year's" {
+  expect dates_of("every July 4 and Dec 31 through Jan 1", "2027-01-01", "2028-07-04")
+    == "2027-01-01 2027-07-04 2027-12-31 2028-01-01 2028-07-04"
+}
+
+test "February 29 comes only in leap years" {
+  expect dates_of("every February 29", "2027-01-01", "2029-12-31") == "2028-02-29"
+  expect dates_of("every February 28 through February 29", "2027-01-01", "2028-12-31")
+    == "2027-02-28 2028-02-28 2028-02-29"
+}
+
+test "doubtful yearly dates are refused" {
+  expect refusal("December 24, all day").starts_with("[December] this could be one year or every")
+  expect refusal("every April 31, all day") == "[April 31] there's no such date"
+  expect refusal("every April 1st, all day").starts_with("[1st] expected a day of the month")
+  expect refusal("every May 1 through May 1, all day")
+    == "[May 1 through May 1] this could be one day or the whole year"
+}
