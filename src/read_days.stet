@@ -3,6 +3,9 @@ import time { Date, DayNumber }
 import ./calendar { MonthDay, Ordinal, Pattern, Rhythm, Season, Weekday, weekday_of }
 import ./words { Mistake, Word, Words }
 
+// The days that lines such as "the holidays = ..." have defined, by name in lower case.
+pub type NamedDays = Map<Text, List<Pattern>>
+
 pub fn weekday_named(word: Word) -> Weekday? {
   Weekday.all.first_where(day => word.text == day.name or word.text == day.short_name.lower_ascii())
 }
@@ -199,11 +202,20 @@ fn read_monthly(edit words: Words) -> Pattern {
   read_bounds(edit words, :monthly(ordinals, weekday))
 }
 
-pub fn read_days(edit words: Words) -> List<Pattern> {
+// Reads what follows `the`.
+fn read_monthly_or_named(edit words: Words, named: NamedDays) -> List<Pattern> {
+  if Ordinal.from_name(words.peek().text) is not none { return [read_monthly(edit words)] }
+
+  word = words.next()
+  named.get(word.text)
+    else fail word.unexpected("`first` to `fifth`, `last`, or a name that a line above defines")
+}
+
+pub fn read_days(edit words: Words, named: NamedDays) -> List<Pattern> {
   word = words.peek()
   if looks_like_date(word) { return read_dates(edit words) }
   if words.eat("every") { return [read_repeating(edit words)] }
-  if words.eat("the") { return [read_monthly(edit words)] }
+  if words.eat("the") { return read_monthly_or_named(edit words, named) }
   if weekday_named(word) is not none {
     fail word.mistake("this could be one week or every week: write `every`, or a date")
   }
@@ -218,7 +230,20 @@ pub fn read_days(edit words: Words) -> List<Pattern> {
 }
 
 // After `except`, a weekday needs no `every`.
-pub fn read_excluded_days(edit words: Words) -> List<Pattern> {
-  if weekday_named(words.peek()) is none { return read_days(edit words) }
+pub fn read_excluded_days(edit words: Words, named: NamedDays) -> List<Pattern> {
+  if weekday_named(words.peek()) is none { return read_days(edit words, named) }
   [read_repeating(edit words)]
+}
+
+// Reads what follows the = of a definition, where commas separate the kinds of days.
+pub fn read_definition(edit words: Words, named: NamedDays) -> List<Pattern> {
+  var patterns = List<Pattern>()
+  loop {
+    // Repeats are dropped, or definitions that use each other could double in size on each line.
+    for pattern in read_days(edit words, named) { _ = patterns.push_unique(pattern) }
+    if words.is_at("") { return patterns }
+    if not words.eat(",") {
+      fail words.peek().unexpected("a comma or the end of the line")
+    }
+  }
 }

@@ -1,6 +1,6 @@
 // Reads what follows a volunteer's name.
 import ./calendar { Pattern }
-import ./read_days { looks_like_date, read_days, read_excluded_days, weekday_named }
+import ./read_days { NamedDays, looks_like_date, read_days, read_excluded_days, weekday_named }
 import ./read_hours { read_hours }
 import ./schedule { Phrase, Slot, all_day }
 import ./words { Word, Words }
@@ -12,18 +12,18 @@ fn looks_like_time(word: Word) -> Bool {
 }
 
 // Reads "2am to 3am", "Saturday" or "Saturday from 2am to 3am".
-fn read_exclusion(edit words: Words) -> Slot {
+fn read_exclusion(edit words: Words, named: NamedDays) -> Slot {
   if looks_like_time(words.peek()) {
     return Slot { days: [Pattern { rhythm: :daily }], hours: read_hours(edit words) }
   }
 
-  days = read_excluded_days(edit words)
+  days = read_excluded_days(edit words, named)
   if looks_like_time(words.peek()) { fail words.peek().unexpected("`from` before the hours") }
   Slot { days, hours: if words.eat("from") { read_hours(edit words) } else { all_day } }
 }
 
-pub fn read_phrase(edit words: Words) -> Phrase {
-  days = read_days(edit words)
+pub fn read_phrase(edit words: Words, named: NamedDays) -> Phrase {
+  days = read_days(edit words, named)
   if not words.eat(",") { fail words.peek().unexpected("a comma and the hours") }
   if weekday_named(words.peek()) is not none {
     fail words.peek().mistake("join weekdays with `and`, and not with a comma")
@@ -36,7 +36,7 @@ pub fn read_phrase(edit words: Words) -> Phrase {
     }
 
     words.demand("except")
-    phrase.exclusions.push(read_exclusion(edit words))
+    phrase.exclusions.push(read_exclusion(edit words, named))
   }
 
   if not words.is_at("") {

@@ -1,5 +1,7 @@
 // Reads a file of phrases.
 import unicode
+import ./calendar { Ordinal }
+import ./read_days { NamedDays, read_definition }
 import ./read_phrase { read_phrase }
 import ./schedule { Volunteer }
 import ./words { Mistake, Spot, Words }
@@ -10,7 +12,7 @@ pub data LineMistake { number: Int, line: Text, mistake: Mistake }
 pub data Rejected { mistakes: List<LineMistake> }
 
 // Volunteers are kept by `unicode.name_key`, so that "ana" and "Ana" are one person.
-type Roster { volunteers: Map<Text, Volunteer> = Map() }
+type Roster { volunteers: Map<Text, Volunteer> = Map(), named_days: NamedDays = Map() }
 
 pub const replacement_char: Char = '\u{fffd}'
 
@@ -33,21 +35,55 @@ fn name_part(line: Str) -> Str? {
   if is_in_time { none } else { before }
 }
 
-fn Roster.add_line(edit self, whole_line: Str) {
-  check_characters(whole_line)
-  (line, _) = whole_line.cut('#')
-  first_word = Words(line).peek()
-  if first_word.text.is_empty() { return }
+// Reads "the holidays = ...".
+fn Roster.add_definition(edit self, line: Str, before_equals: Str) {
+  var heading = Words(before_equals)
+  if not heading.eat("the") {
+    fail heading.peek().mistake("a definition begins like `the holidays =`")
+  }
 
+  name = heading.next()
+  if name.text.is_empty() or name.text == "," or not heading.is_at("") {
+    fail name.mistake("expected a name of one word, such as `holidays` or `spring-break`")
+  }
+
+  if Ordinal.from_name(name.text) is not none {
+    fail name.mistake("this word counts weekdays of the month, so it can't be a name")
+  }
+
+  if @named_days.has(name.text) { fail name.mistake("this name is already defined") }
+
+  var words = Words(line, skipped: "{before_equals}=")
+  @named_days[name.text] = read_definition(edit words, @named_days) catch mistake {
+    // The file is rejected now. This keeps the lines that use the name from being blamed as well.
+    @named_days[name.text] = []
+    fail mistake
+  }
+}
+
+// Reads "Ana: ...".
+fn Roster.add_phrase(edit self, line: Str) {
   before_colon = name_part(line) else ""
   name = unicode.words(before_colon).join(" ")
   if name.is_empty() {
-    fail first_word.mistake("expected a name and a colon, such as `Ana:`")
+    fail Words(line).peek().mistake("expected a name and a colon, such as `Ana:`")
   }
 
   edit volunteer = @volunteers.get_or_insert(unicode.name_key(name), Volunteer { name })
   var words = Words(line, skipped: "{before_colon}:")
-  volunteer.phrases.push(read_phrase(edit words))
+  volunteer.phrases.push(read_phrase(edit words, @named_days))
+}
+
+fn Roster.add_line(edit self, whole_line: Str) {
+  check_characters(whole_line)
+  (line, _) = whole_line.cut('#')
+  if Words(line).is_at("") { return }
+
+  if line.cut('=') is (before_equals, some(_)) and not before_equals.has(':') {
+    @add_definition(line, before_equals)
+  } else {
+    @add_phrase(line)
+  }
 }
 
 // Returns the volunteers in the order that they first appear.

@@ -1,4 +1,4 @@
-import ./helpers { mistakes_in }
+import ./helpers { mistakes_in, shifts_in }
 
 test "a volunteer's lines are gathered, whatever the name's case and spacing" {
   volunteers = read_roster("""
@@ -35,4 +35,45 @@ test "damaged text is refused, even in a comment" {
   expect mistakes_in("# crew\rAna: every day, all day")
     == "1 [\r] this is a control character, U+000D"
   expect mistakes_in(['Z', 'o', 0xeb, ':']) == "1 [\u{fffd}] this isn't valid UTF-8"
+}
+
+test "every other Friday, ten at night to six in the morning, except over the holidays" {
+  file = """
+    the holidays = every December 24 through January 1, 2027-01-16
+    Ana: every other Friday starting 2026-12-04, 10pm to 6am, except the Holidays
+    """
+  expect shifts_in(file, "2026-12-14", "2027-01-31") == [
+    "Fri 2026-12-18 22:00 to Sat 2026-12-19 06:00",
+    "Sat 2027-01-02 00:00 to 06:00",
+    "Fri 2027-01-15 22:00 to 24:00",
+    "Fri 2027-01-29 22:00 to Sat 2027-01-30 06:00",
+  ]
+}
+
+test "named days can be offered, and can be built from each other without growing" {
+  var file = "the d0=2027-01-08\n"
+  for n in 1..=100 { file.add("the d{n} = the d{n - 1}, the d{n - 1}\n") }
+  expect shifts_in("{file}Ana: the d100, 9am to noon", "2027-01-01", "2027-01-31")
+    == ["Fri 2027-01-08 09:00 to 12:00"]
+}
+
+test "a name is defined once, above its uses" {
+  expect mistakes_in("Ana: every day, all day, except the fair\nthe fair = 2027-01-08")
+    .starts_with("1 [fair] expected `first` to `fifth`, `last`, or a name that a line above")
+  expect mistakes_in("the fair = the fair").starts_with("1 [fair] expected `first`")
+  expect mistakes_in("the fair = 2027-01-08\nthe Fair = 2027-01-09")
+    == "2 [Fair] this name is already defined"
+}
+
+test "malformed definitions are refused" {
+  expect mistakes_in("fair = 2027-01-08").starts_with("1 [fair] a definition begins like")
+  expect mistakes_in("the book fair = 2027-01-08").starts_with("1 [book] expected a name of one")
+  expect mistakes_in("the last = 2027-01-08").starts_with("1 [last] this word counts weekdays")
+  expect mistakes_in("the fair = 2027-01-08 2027-01-09")
+    .starts_with("1 [2027-01-09] expected a comma")
+}
+
+test "a wrong definition is reported once, and not where it's used" {
+  expect mistakes_in("the fair = 2027-02-30\nAna: every day, all day, except the fair")
+    == "1 [2027-02-30] there's no such date"
 }
