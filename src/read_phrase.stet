@@ -2,13 +2,18 @@
 import ./calendar { Pattern }
 import ./read_days { NamedDays, looks_like_date, read_days, read_excluded_days, weekday_named }
 import ./read_hours { read_hours }
-import ./schedule { Phrase, Slot, all_day }
+import ./schedule { Hours, Phrase, Slot, all_day }
 import ./words { Word, Words }
 
 fn looks_like_time(word: Word) -> Bool {
   word.text == "noon"
     or word.text == "midnight"
     or (word.begins_with_digit() and not looks_like_date(word))
+}
+
+fn read_hours_of_days(edit words: Words) -> Hours {
+  if looks_like_time(words.peek()) { fail words.peek().unexpected("`from` before the hours") }
+  if words.eat("from") { read_hours(edit words) } else { all_day }
 }
 
 // Reads "2am to 3am", "Saturday" or "Saturday from 2am to 3am".
@@ -18,8 +23,15 @@ fn read_exclusion(edit words: Words, named: NamedDays) -> Slot {
   }
 
   days = read_excluded_days(edit words, named)
-  if looks_like_time(words.peek()) { fail words.peek().unexpected("`from` before the hours") }
-  Slot { days, hours: if words.eat("from") { read_hours(edit words) } else { all_day } }
+  Slot { days, hours: read_hours_of_days(edit words) }
+}
+
+// Reads what follows `away`. It needs its days in full, since "away Friday" may mean just one.
+pub fn read_away(edit words: Words, named: NamedDays) -> Slot {
+  days = read_days(edit words, named)
+  hours = read_hours_of_days(edit words)
+  if not words.is_at("") { fail words.peek().unexpected("the end of the line") }
+  Slot { days, hours }
 }
 
 pub fn read_phrase(edit words: Words, named: NamedDays) -> Phrase {

@@ -2,7 +2,7 @@
 import unicode
 import ./calendar { Ordinal }
 import ./read_days { NamedDays, read_definition }
-import ./read_phrase { read_phrase }
+import ./read_phrase { read_away, read_phrase }
 import ./schedule { Volunteer }
 import ./words { Mistake, Spot, Words }
 
@@ -33,6 +33,11 @@ fn name_part(line: Str) -> Str? {
   is_in_time = (before.bytes.last() is some(left) and left.is_digit())
     and (after.bytes.first() is some(right) and right.is_digit())
   if is_in_time { none } else { before }
+}
+
+fn name_spot(before_colon: Str) -> Spot {
+  start = Words(before_colon).peek().spot.start
+  Spot { start, end: start + unicode.trim(before_colon).size }
 }
 
 // Reads "the holidays = ...".
@@ -69,9 +74,20 @@ fn Roster.add_phrase(edit self, line: Str) {
     fail Words(line).peek().mistake("expected a name and a colon, such as `Ana:`")
   }
 
-  edit volunteer = @volunteers.get_or_insert(unicode.name_key(name), Volunteer { name })
+  key = unicode.name_key(name)
   var words = Words(line, skipped: "{before_colon}:")
-  volunteer.phrases.push(read_phrase(edit words, @named_days))
+  if words.eat("away") {
+    // A misspelled name would otherwise leave the real volunteer listed while they're away.
+    edit known = @volunteers.get(key) else fail Mistake {
+      spot: name_spot(before_colon),
+      message: "no line above gives hours for this name",
+    }
+
+    known.away.push(read_away(edit words, @named_days))
+  } else {
+    edit volunteer = @volunteers.get_or_insert(key, Volunteer { name })
+    volunteer.phrases.push(read_phrase(edit words, @named_days))
+  }
 }
 
 fn Roster.add_line(edit self, whole_line: Str) {

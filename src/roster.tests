@@ -77,3 +77,28 @@ test "a wrong definition is reported once, and not where it's used" {
   expect mistakes_in("the fair = 2027-02-30\nAna: every day, all day, except the fair")
     == "1 [2027-02-30] there's no such date"
 }
+
+test "time away is taken from all of that volunteer's lines, and from nobody else's" {
+  file = """
+    Ana: every Friday, 10pm to 6am
+    Ben: every Monday, 9am to noon
+    ana: away 2027-01-09 through 2027-01-11
+    Ana: away every Monday from 10am to 11am
+    Ben: away 2027-01-08
+    Ana: every Monday, 9am to noon
+    """
+  expect shifts_in(file, "2027-01-04", "2027-01-11") == [
+    "Mon 2027-01-04 09:00 to 10:00",
+    "Mon 2027-01-04 11:00 to 12:00",
+    "Fri 2027-01-08 22:00 to 24:00",
+  ]
+}
+
+test "doubtful time away is refused" {
+  offer = "Ana Lee: every day, all day\n"
+  expect mistakes_in("{offer}  Anna Lee : away 2027-01-09")
+    == "2 [Anna Lee] no line above gives hours for this name"
+  expect mistakes_in("{offer}Ana Lee: away Friday").starts_with("2 [Friday] this could be one week")
+  expect mistakes_in("{offer}Ana Lee: away 2027-01-09, 2027-01-10")
+    == "2 [,] expected the end of the line, but found `,`"
+}

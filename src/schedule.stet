@@ -14,7 +14,8 @@ pub data Slot { days: List<Pattern>, hours: Hours }
 
 pub data Phrase { offered: Slot, exclusions: List<Slot> = [] }
 
-pub data Volunteer { name: Text, phrases: List<Phrase> = [] }
+// Time that's `away` is excluded from every phrase.
+pub data Volunteer { name: Text, phrases: List<Phrase> = [], away: List<Slot> = [] }
 
 // A day from 0001-01-01 to 9998-12-31. Overnight hours reach past a span's edges, so the calendar's
 // first and last years are kept for them.
@@ -57,7 +58,7 @@ spec fn Phrase.has_shift(self, shift: Interval) -> Bool {
 }
 
 spec fn Volunteer.is_available(self, minute: Int) -> Bool {
-  any phrase in @phrases { phrase.covers(minute) }
+  not any_slot_covers(@away, minute) and any phrase in @phrases { phrase.covers(minute) }
 }
 
 fn Span.interval(self) -> Interval {
@@ -159,6 +160,25 @@ fn Phrase.shifts(self, span: Span) -> List<Interval> {
   shifts
 }
 
+fn Phrase.also_excluding(self, slots: [Slot]) -> Phrase {
+  claim every minute: Int {
+    result.covers(minute) == (@covers(minute) and not any_slot_covers(slots, minute))
+  }
+
+  var narrowed = self
+  narrowed.exclusions.extend(slots)
+  narrowed
+}
+
+fn in_order_without_repeats(take shifts: List<Interval>) -> List<Interval> {
+  claim every shift: Interval { result.has(shift) == (old shifts).has(shift) }
+  claim every minute: Int { any_covers(result, minute) == any_covers(old shifts, minute) }
+
+  shifts.sort()
+  shifts.dedup()
+  shifts
+}
+
 // Returns, in order, each shift that has any of its time in the span. None is cut to fit the span.
 pub fn Volunteer.shifts(self, span: Span) -> List<Interval> {
   // Every minute that was offered is staffed.
@@ -174,11 +194,32 @@ pub fn Volunteer.shifts(self, span: Span) -> List<Interval> {
   // The span only picks from shifts that don't depend on it.
   claim every shift: Interval {
     result.has(shift)
-      == (shift.overlaps(span.interval()) and any phrase in @phrases { phrase.has_shift(shift) })
+      == (shift.overlaps(span.interval())
+        and any phrase in @phrases { phrase.also_excluding(@away).has_shift(shift) })
   }
 
-  var shifts = @phrases.flat_map(phrase => phrase.shifts(span))
-  shifts.sort()
-  shifts.dedup()
-  shifts
+  var shifts = List<Interval>()
+  for at, phrase in @phrases {
+    invariant every shift: Interval {
+      shifts.has(shift)
+        == (shift.overlaps(span.interval())
+          and any done in @phrases[..at] { done.also_excluding(@away).has_shift(shift) })
+    }
+
+    invariant every minute: Int {
+      every done in @phrases[..at] {
+        if span.covers(minute) and done.covers(minute) and not any_slot_covers(@away, minute) {
+          any_covers(shifts, minute)
+        }
+      }
+    }
+
+    invariant every minute: Int {
+      if any_covers(shifts, minute) { @is_available(minute) }
+    }
+
+    shifts.append(phrase.also_excluding(@away).shifts(span))
+  }
+
+  in_order_without_repeats(shifts)
 }
