@@ -3,6 +3,7 @@ import ./calendar { Pattern }
 import ./read_days { NamedDays, looks_like_date, read_days, read_excluded_days, weekday_named }
 import ./read_hours { read_hours }
 import ./schedule { Hours, Phrase, Slot, all_day }
+import ./small_hours { check_small_hours }
 import ./words { Word, Words }
 
 fn looks_like_time(word: Word) -> Bool {
@@ -27,11 +28,15 @@ fn read_exclusion(edit words: Words, named: NamedDays) -> Slot {
 }
 
 // Reads what follows `away`. It needs its days in full, since "away Friday" may mean just one.
-pub fn read_away(edit words: Words, named: NamedDays) -> Slot {
+pub fn read_away(edit words: Words, named: NamedDays, phrases: [Phrase]) -> Slot {
+  first_word = words.peek()
   days = read_days(edit words, named)
   hours = read_hours_of_days(edit words)
   if not words.is_at("") { fail words.peek().unexpected("the end of the line") }
-  Slot { days, hours }
+
+  away = Slot { days, hours }
+  check_small_hours(away, phrases.map(phrase => phrase.offered), words.since(first_word))
+  away
 }
 
 pub fn read_phrase(edit words: Words, named: NamedDays) -> Phrase {
@@ -42,13 +47,17 @@ pub fn read_phrase(edit words: Words, named: NamedDays) -> Phrase {
   }
 
   var phrase = Phrase { offered: Slot { days, hours: read_hours(edit words) } }
+  offers = [phrase.offered]
   while words.eat(",") {
     if words.is_at("starting") or words.is_at("ending") {
       fail words.peek().mistake("this goes straight after the days that it limits, with no comma")
     }
 
     words.demand("except")
-    phrase.exclusions.push(read_exclusion(edit words, named))
+    first_word = words.peek()
+    exclusion = read_exclusion(edit words, named)
+    check_small_hours(exclusion, offers, words.since(first_word))
+    phrase.exclusions.push(exclusion)
   }
 
   if not words.is_at("") {

@@ -83,7 +83,7 @@ fn Roster.add_phrase(edit self, line: Str) {
       message: "no line above gives hours for this name",
     }
 
-    known.away.push(read_away(edit words, @named_days))
+    known.away.push(read_away(edit words, @named_days, known.phrases))
   } else {
     edit volunteer = @volunteers.get_or_insert(key, Volunteer { name })
     volunteer.phrases.push(read_phrase(edit words, @named_days))

@@ -65,7 +65,7 @@ fn Span.interval(self) -> Interval {
   Interval { start: @first * minutes_per_day, end: (@last + 1) * minutes_per_day }
 }
 
-fn Hours.on(self, day: DayNumber) -> Interval {
+pub fn Hours.on(self, day: DayNumber) -> Interval {
   Interval { start: day * minutes_per_day + @start, end: day * minutes_per_day + @end }
 }
 

@@ -1,0 +1,62 @@
+// People call 2am on Saturday "Friday night". So "every Friday, 10pm to 6am, except Friday from 2am
+// to 3am" removes nothing as it's written, and was probably meant to remove something.
+import ./calendar { Pattern, Weekday, weekday_of }
+import ./intervals { minutes_per_day }
+import ./schedule { Slot }
+import ./words { Mistake, Spot }
+
+const advice =
+  "this misses the shift, whose hours after midnight are on the next day: name that day"
+
+fn may_fall_on(pattern: Pattern, weekday: Weekday) -> Bool {
+  match pattern.rhythm {
+    :daily => {
+      for day in pattern.first..=min(pattern.last, pattern.first + 6) {
+        if weekday_of(day) == weekday { return true }
+      }
+
+      false
+    }
+    :weekly(weekdays) | :alternate(weekdays) => weekdays.has(weekday)
+    :monthly(_, only) => only == weekday
+    :yearly(_) => true
+  }
+}
+
+// Only the day's weekday counts, here and below.
+fn may_begin_on(slot: Slot, day: Int) -> Bool {
+  slot.days.any(pattern => may_fall_on(pattern, weekday_of(day)))
+}
+
+fn may_meet(offered: Slot, exclusion: Slot) -> Bool {
+  for day in 0..7 {
+    if not may_begin_on(offered, day) { continue }
+    for near in day - 1..=day + 1 {
+      if may_begin_on(exclusion, near)
+          and exclusion.hours.on(near).overlaps(offered.hours.on(day)) {
+        return true
+      }
+    }
+  }
+
+  false
+}
+
+// The exclusion names a weekday on which the shift begins, and hours that it has after midnight.
+fn names_small_hours(offered: Slot, exclusion: Slot) -> Bool {
+  if exclusion.hours.start + minutes_per_day >= offered.hours.end { return false }
+  for day in 0..7 {
+    if may_begin_on(offered, day) and may_begin_on(exclusion, day) { return true }
+  }
+
+  false
+}
+
+fn may_mean_next_morning(exclusion: Slot, offers: [Slot]) -> Bool {
+  offers.any(offered => names_small_hours(offered, exclusion))
+    and not offers.any(offered => may_meet(offered, exclusion))
+}
+
+pub fn check_small_hours(exclusion: Slot, offers: [Slot], spot: Spot) {
+  if may_mean_next_morning(exclusion, offers) { fail Mistake { spot, message: advice } }
+}
