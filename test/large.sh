@@ -1,0 +1,30 @@
+#!/bin/sh
+# Runs the built program, $PROGRAM, on the widest span and on a large file.
+set -eu
+
+expect_count() {
+  if [ "$2" -ne "$3" ]; then
+    echo "$1: expected $2, but got $3"
+    exit 1
+  fi
+}
+
+# There are 3,651,694 days in the span, which begins on a Monday.
+cat > crew.txt <<'END'
+Ana: every other Monday starting 0001-01-01, 10pm to 6am, except 2am to 3am
+Ben: the last Tuesday of each month, 9am to noon
+END
+"$PROGRAM" crew.txt --from 0001-01-01 --to 9998-12-31 > out
+expect_count "alternate Mondays" $(((3651694 + 13) / 14)) "$(grep -c '22:00 to Tue' out)"
+expect_count "last Tuesdays" $((9998 * 12)) "$(grep -c '09:00 to 12:00' out)"
+
+# Of the 53 Fridays in 2027, three are holidays and two are in the fortnight away.
+awk 'BEGIN {
+  print "the holidays = every December 24 through January 1"
+  for (n = 1; n <= 20000; n++) {
+    print "Volunteer " n ": every Friday, 6pm to 9pm, except the holidays"
+    print "Volunteer " n ": away 2027-07-01 through 2027-07-14"
+  }
+}' > crew.txt
+"$PROGRAM" crew.txt --from 2027-01-01 --to 2027-12-31 > out
+expect_count "Fridays" $((20000 * (53 - 3 - 2))) "$(grep -c '^  Fri' out)"
