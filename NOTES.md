@@ -18,3 +18,14 @@
 6. "The last Tuesday" is the last one, in long, short and leap months.
 7. A phrase that's malformed or ambiguous is never guessed at or skipped. I'm shown the spot, and
    no shifts are listed until it's mended.
+
+## Other rules
+- Names that differ only in case or spacing are one volunteer, shown as first written.
+- A name can't contain `:`, `=` or `#`.
+- Volunteers are listed in the order that they first appear, with "no shifts" if the span has none.
+- Each wrong line gets one error, for its first mistake. Columns count characters.
+- A weekday, or a count such as `first`, that's repeated in one list is refused as a likely slip.
+- Days can't be given the same name twice, or be named `first` to `fifth` or `last`.
+- The file is UTF-8. A control character other than a tab is refused, even in a comment.
+- An `away` line is checked for the "Friday night" ambiguity only against the lines above it, though
+  it applies to those below too.

@@ -12,9 +12,15 @@ const exit_output_lost: u8 = 3
 
 type SpanDate = Date where 1 <= it.year <= 9998, "must be in the years 0001 to 9998"
 
-// Lists each volunteer's dated shifts. FILE has a phrase on each line, such as:
+// Lists each volunteer's dated shifts. FILE has lines like these, which README.md explains:
 //
-//   Ana: every Friday, 10pm to 6am
+// the holidays = every December 24 through January 1
+//
+// Ana: every other Friday starting 2026-12-04, 10pm to 6am, except the holidays
+//
+// Ben: the last Tuesday of each month, 6pm to 9pm, except 7pm to 7:30pm
+//
+// Ben: away 2027-02-01 through 2027-02-28
 data Options {
   file: cli.FileOrDash,  // the phrases, or - for standard input
   first: SpanDate,       // the first day to list, as YYYY-MM-DD
