@@ -54,7 +54,8 @@ fn read_weekdays(edit words: Words) -> List<Weekday> {
 // This is true of a date in a wrong form too, such as 1/8/2027, so that the error shows the right
 // one.
 pub fn looks_like_date(word: Word) -> Bool {
-  word.begins_with_digit() and (word.text.has('-') or word.text.has('/'))
+  word.begins_with_digit()
+    and word.text.bytes.first_where(byte => not byte.is_digit()) is some('-' | '/')
 }
 
 fn read_date(edit words: Words) -> DayNumber {
@@ -225,6 +226,8 @@ pub fn read_days(edit words: Words, named: NamedDays) -> List<Pattern> {
       "this could be one year or every year: write `every`, or a date as YYYY-MM-DD"
     )
   }
+
+  if Ordinal.from_name(word.text) is not none { fail word.mistake("write `the` before this") }
 
   fail word.unexpected("days, such as `every Friday`")
 }

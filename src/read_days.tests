@@ -97,6 +97,7 @@ test "a month without a fifth Friday is passed over" {
 
 test "doubtful days of the month are refused" {
   expect refusal("every second Friday, all day").starts_with("[second] this could count weeks")
+  expect refusal("last Tuesday of each month, all day") == "[last] write `the` before this"
   expect refusal("the last Tuesday, all day") == "[,] expected `of each month`, but found `,`"
   expect refusal("the last and last Tuesday of each month, all day")
     == "[last] this repeats a week of the month"

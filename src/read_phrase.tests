@@ -50,3 +50,7 @@ test "an exclusion's hours are tied to its days by `from`" {
   expect refusal("every day, all day except Saturday").starts_with("[except] expected `, except`")
   expect refusal("every day, all day, except").starts_with("[] expected days")
 }
+
+test "excluded hours that are joined by a dash aren't taken for a date" {
+  expect refusal("every day, all day, except 2am-3am").starts_with("[2am-3am] expected a time")
+}

@@ -21,6 +21,7 @@ pub data Volunteer { name: Text, phrases: List<Phrase> = [], away: List<Slot> = 
 // first and last years are kept for them.
 pub type SpanDay = Int where -719_162 <= it <= 2_932_531
 
+// A day of a span, or the day before it.
 type SpanOrEve = Int where -719_163 <= it <= 2_932_531
 
 // The days to list, including both ends.
