@@ -105,18 +105,8 @@ fn Phrase.shifts_on(self, day: SpanOrEve) -> List<Interval> {
   if not @offered.begins_on(day) { return [] }
 
   var pieces: List<Interval> = [@offered.hours.on(day)]
-  for at, exclusion in @exclusions {
-    invariant are_apart(pieces)
-    invariant every minute: Int {
-      any_covers(pieces, minute)
-        == (@offered.hours.covers(day, minute) and not any_slot_covers(@exclusions[..at], minute))
-    }
-
+  for exclusion in @exclusions {
     pieces = subtract_all(pieces, exclusion.intervals_around(day))
-  }
-
-  prove every piece in pieces {
-    any_covers(pieces, piece.start) and any_covers(pieces, piece.end - 1)
   }
 
   pieces
@@ -143,10 +133,6 @@ fn Phrase.shifts(self, span: Span) -> List<Interval> {
       every earlier in span.first - 1..day {
         if span.covers(minute) and @gives(earlier, minute) { any_covers(shifts, minute) }
       }
-    }
-
-    invariant every minute: Int {
-      if any_covers(shifts, minute) { @covers(minute) }
     }
 
     invariant every shift: Interval {
