@@ -35,6 +35,33 @@ test "`starting` and `ending` include their dates" {
     == "2027-01-01 2027-01-02"
 }
 
+// Each form includes 2027-02-15, and days both before and after it.
+test "`starting` and `ending` limit each repeating form, alone or together" {
+  days = each(
+    "every Monday",
+    "the first and third Monday of each month",
+    "every February 1 and February 15",
+    "every December 24 through February 1 and February 15",
+    "every day",
+  )
+  all_dates = dates_of(days, "2026-01-01", "2028-12-31")
+  (before, some(after)) = all_dates.cut_text("2027-02-15") else panic("the 15th is missing")
+  expect before.contains("2027-02-01") and after.contains("2028-")
+
+  expect dates_of("{days} starting 2027-02-15", "2026-01-01", "2028-12-31") == "2027-02-15{after}"
+  expect dates_of("{days} ending 2027-02-15", "2026-01-01", "2028-12-31") == "{before}2027-02-15"
+  expect dates_of("{days} starting 2027-02-15 ending 2027-02-15", "2026-01-01", "2028-12-31")
+    == "2027-02-15"
+}
+
+test "`starting` and `ending` needn't be days of the pattern" {
+  bounds = "starting 2027-01-27 ending 2028-12-30"
+  expect dates_of("the last Tuesday of each month {bounds}", "2026-01-01", "2027-03-31")
+    == "2027-02-23 2027-03-30"
+  expect dates_of("every Dec 30 through Jan 1 {bounds}", "2026-01-01", "2030-01-01")
+    == "2027-12-30 2027-12-31 2028-01-01 2028-12-30"
+}
+
 test "a shift that begins on the ending date runs to its end" {
   expect shifts_in("Ana: every Friday ending 2027-01-08, 10pm to 6am", "2027-01-09", "2027-02-01")
     == ["Fri 2027-01-08 22:00 to Sat 2027-01-09 06:00"]
