@@ -39,14 +39,26 @@ fn Ordinal.describes(self, date: Date) -> Bool {
   (date.day - 1) / 7 == Int(self)
 }
 
-pub data MonthDay { month: Int, day: Int }
+pub data MonthDay { month: time.Month, day: time.Day }
 
 MonthDay is Ordered
 
 // The same dates in every year. It runs across New Year's if `last` is earlier than `first`.
 pub data Season { first: MonthDay, last: MonthDay }
 
+// A number that puts dates in order, such as 2027_12_24. The date needn't exist in that year.
+spec fn MonthDay.in_year(self, year: Int) -> Int { year * 1_00_00 + @month * 1_00 + @day }
+
+// The date is in the run that begins in this year, which lasts until `last` next comes.
+spec fn Season.runs_over(self, year: Int, date: Date) -> Bool {
+  begins = @first.in_year(year)
+  ends = @last.in_year(if @last.in_year(year) < begins { year + 1 } else { year })
+  begins <= MonthDay { month: date.month, day: date.day }.in_year(date.year) <= ends
+}
+
 fn Season.includes(self, date: Date) -> Bool {
+  claim result == (@runs_over(date.year, date) or @runs_over(date.year - 1, date))
+
   day = MonthDay { month: date.month, day: date.day }
   if @first <= @last { @first <= day <= @last } else { @first <= day or day <= @last }
 }
@@ -73,6 +85,10 @@ pub fn Pattern.includes(self, day: DayNumber) -> Bool {
     result
       == (weekday == weekday_of(day)
         and any ordinal in ordinals { ordinal.describes(Date.from_day_number(day)) })
+  }
+
+  claim if @rhythm is :yearly(seasons) and @first <= day <= @last {
+    result == any season in seasons { season.includes(Date.from_day_number(day)) }
   }
 
   if not (@first <= day <= @last) { return false }
@@ -102,4 +118,31 @@ pub proof fn alternate_weeks_keep_their_rhythm(pattern: Pattern, day: DayNumber,
 
   // Nobody is listed two weeks running.
   claim if later == day + 7 { not (pattern.includes(day) and pattern.includes(later)) }
+}
+
+// Take December 24 through January 1. Counting day by day, it's on from one year's December 24
+// until the next January 1, with no break at New Year's, and then off until December 24 comes
+// again.
+pub proof fn a_season_is_one_unbroken_run(
+  season: Season,
+  begins: Date,
+  ends: Date,
+  day: DayNumber,
+) {
+  require season.first == MonthDay { month: begins.month, day: begins.day }
+  require season.last == MonthDay { month: ends.month, day: ends.day }
+
+  spec date = Date.from_day_number(day)
+  spec a_year_on = season.first.in_year(begins.year + 1)
+
+  require begins.day_number() <= ends.day_number() and season.last.in_year(ends.year) < a_year_on
+  require begins.day_number() <= day
+  require MonthDay { month: date.month, day: date.day }.in_year(date.year) < a_year_on
+
+  claim season.includes(date) == (day <= ends.day_number())
+
+  time.date_round_trip_from_day(day)
+  time.epoch_day_is_monotonic(date, begins)
+  time.epoch_day_is_monotonic(ends, date)
+  time.epoch_day_is_monotonic(ends, begins)
 }
