@@ -21,7 +21,21 @@ pub spec fn are_apart(pieces: [Interval]) -> Bool {
   }
 }
 
+// Earlier starts come first, and then earlier ends. No interval is there twice.
+pub spec fn are_in_order(intervals: [Interval]) -> Bool {
+  every i in 0..intervals.size {
+    every j in 0..i {
+      intervals[j].start < intervals[i].start
+        or (intervals[j].start == intervals[i].start and intervals[j].end < intervals[i].end)
+    }
+  }
+}
+
 pub fn Interval.overlaps(self, other: Interval) -> Bool {
+  claim result == any minute: Int { @covers(minute) and other.covers(minute) }
+
+  spec later_start = max(@start, other.start)
+  prove if later_start < min(@end, other.end) { @covers(later_start) and other.covers(later_start) }
   @start < other.end and other.start < @end
 }
 

@@ -1,7 +1,7 @@
 // What volunteers offer, and the dated shifts that it comes to.
 import time { DayNumber }
 import ./calendar { Pattern }
-import ./intervals { Interval, any_covers, are_apart, minutes_per_day, subtract_all }
+import ./intervals { Interval, any_covers, are_apart, are_in_order, minutes_per_day, subtract_all }
 
 // Minutes after the midnight that begins a day. Overnight hours end after `minutes_per_day`.
 pub data Hours { start: Int, end: Int }
@@ -63,6 +63,8 @@ spec fn Volunteer.is_available(self, minute: Int) -> Bool {
 }
 
 fn Span.interval(self) -> Interval {
+  claim every minute: Int { result.covers(minute) == @covers(minute) }
+
   Interval { start: @first * minutes_per_day, end: (@last + 1) * minutes_per_day }
 }
 
@@ -152,6 +154,13 @@ fn Phrase.also_excluding(self, slots: [Slot]) -> Phrase {
     result.covers(minute) == (@covers(minute) and not any_slot_covers(slots, minute))
   }
 
+  // The hours stay as they were offered, so shifts are still split only where time is taken out.
+  claim result.offered == @offered
+  claim every minute: Int {
+    any_slot_covers(result.exclusions, minute)
+      == (any_slot_covers(@exclusions, minute) or any_slot_covers(slots, minute))
+  }
+
   var narrowed = self
   narrowed.exclusions.extend(slots)
   narrowed
@@ -160,6 +169,7 @@ fn Phrase.also_excluding(self, slots: [Slot]) -> Phrase {
 fn in_order_without_repeats(take shifts: List<Interval>) -> List<Interval> {
   claim every shift: Interval { result.has(shift) == (old shifts).has(shift) }
   claim every minute: Int { any_covers(result, minute) == any_covers(old shifts, minute) }
+  claim are_in_order(result)
 
   shifts.sort()
   shifts.dedup()
@@ -184,6 +194,8 @@ pub fn Volunteer.shifts(self, span: Span) -> List<Interval> {
       == (shift.overlaps(span.interval())
         and any phrase in @phrases { phrase.also_excluding(@away).has_shift(shift) })
   }
+
+  claim are_in_order(result)
 
   var shifts = List<Interval>()
   for at, phrase in @phrases {
