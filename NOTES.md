@@ -20,7 +20,8 @@
    no shifts are listed until it's mended.
 
 ## Other rules
-- Names that differ only in case or spacing are one volunteer, shown as first written.
+- Names that differ only in case, spacing or invisible characters are one volunteer, shown as first
+  written.
 - A name can't contain `:`, `=` or `#`.
 - Volunteers are listed in the order that they first appear, with "no shifts" if the span has none.
 - Each wrong line gets one error, for its first mistake. Columns count characters.

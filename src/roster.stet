@@ -11,7 +11,7 @@ pub data LineMistake { number: Int, line: Text, mistake: Mistake }
 // Has the first mistake of each line that has any.
 pub data Rejected { mistakes: List<LineMistake> }
 
-// Volunteers are kept by `unicode.name_key`, so that "ana" and "Ana" are one person.
+// Volunteers are kept by `volunteer_key`, so that "ana" and "Ana" are one person.
 type Roster { volunteers: Map<Text, Volunteer> = Map(), named_days: NamedDays = Map() }
 
 pub const replacement_char: Char = '\u{fffd}'
@@ -33,6 +33,17 @@ fn name_part(line: Str) -> Str? {
   is_in_time = (before.bytes.last() is some(left) and left.is_digit())
     and (after.bytes.first() is some(right) and right.is_digit())
   if is_in_time { none } else { before }
+}
+
+// Invisible characters are left out. Otherwise two names that look the same would be two people,
+// and one's time away wouldn't apply to the other.
+fn volunteer_key(name: Str) -> Text {
+  var visible = ""
+  for c in name.chars {
+    if not unicode.is_default_ignorable(c) { visible.push_char(c) }
+  }
+
+  unicode.name_key(unicode.words(visible).join(" "))
 }
 
 fn name_spot(before_colon: Str) -> Spot {
@@ -69,12 +80,11 @@ fn Roster.add_definition(edit self, line: Str, before_equals: Str) {
 // Reads "Ana: ...".
 fn Roster.add_phrase(edit self, line: Str) {
   before_colon = name_part(line) else ""
-  name = unicode.words(before_colon).join(" ")
-  if name.is_empty() {
+  key = volunteer_key(before_colon)
+  if key.is_empty() {
     fail Words(line).peek().mistake("expected a name and a colon, such as `Ana:`")
   }
 
-  key = unicode.name_key(name)
   var words = Words(line, skipped: "{before_colon}:")
   if words.eat("away") {
     // A misspelled name would otherwise leave the real volunteer listed while they're away.
@@ -85,6 +95,7 @@ fn Roster.add_phrase(edit self, line: Str) {
 
     known.away.push(read_away(edit words, @named_days, known.phrases))
   } else {
+    name = unicode.words(before_colon).join(" ")
     edit volunteer = @volunteers.get_or_insert(key, Volunteer { name })
     volunteer.phrases.push(read_phrase(edit words, @named_days))
   }

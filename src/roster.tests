@@ -11,6 +11,24 @@ test "a volunteer's lines are gathered, whatever the name's case and spacing" {
   expect volunteers.map(v => "{v.name} {v.phrases.size}") == ["Zoë Park 2", "Ben 1"]
 }
 
+// Joining two files can leave a byte-order mark before a name, and pasting can leave the others.
+test "an invisible character in a name doesn't keep time away from that line" {
+  name = each("\u{feff}Ana Lee", "Ana Lee\u{200b}", "A\u{ad}na Lee", "Ana \u{2060} Lee")
+  file = """
+    Ana Lee: every day, 9am to noon
+    {name}: every day, 1pm to 2pm
+    Ana Lee: away 2027-01-05
+    """
+  expect read_roster(file).map(v => "{v.name} {v.phrases.size} {v.away.size}") == ["Ana Lee 2 1"]
+}
+
+test "a name is shown with its joiners, but can't be made of them alone" {
+  name = "علی\u{200c}رضا"
+  expect read_roster("{name}: every day, all day").map(v => v.name) == [name]
+  expect mistakes_in("\u{200b} \u{200c}: every day, all day")
+    == "1 [\u{200b}] expected a name and a colon, such as `Ana:`"
+}
+
 test "a byte-order mark, tabs and CR LF are accepted" {
   expect read_roster("\u{feff}Ana:\tevery day, all day\r\n")
     == read_roster("Ana: every day, all day")
