@@ -3,7 +3,7 @@ import unicode
 import ./calendar { Ordinal }
 import ./read_days { NamedDays, read_definition }
 import ./read_phrase { read_away, read_phrase }
-import ./schedule { Volunteer }
+import ./schedule { Phrase, Slot, Volunteer }
 import ./words { Mistake, Spot, Words }
 
 pub data LineMistake { number: Int, line: Text, mistake: Mistake }
@@ -13,6 +13,14 @@ pub data Rejected { mistakes: List<LineMistake> }
 
 // Volunteers are kept by `volunteer_key`, so that "ana" and "Ana" are one person.
 type Roster { volunteers: Map<Text, Volunteer> = Map(), named_days: NamedDays = Map() }
+
+spec fn Roster.has_phrase(self, key: Text, phrase: Phrase) -> Bool {
+  @volunteers.get(key) is some(volunteer) and volunteer.phrases.has(phrase)
+}
+
+spec fn Roster.has_away(self, key: Text, away: Slot) -> Bool {
+  @volunteers.get(key) is some(volunteer) and volunteer.away.has(away)
+}
 
 pub const replacement_char: Char = '\u{fffd}'
 
@@ -79,6 +87,22 @@ fn Roster.add_definition(edit self, line: Str, before_equals: Str) {
 
 // Reads "Ana: ...".
 fn Roster.add_phrase(edit self, line: Str) {
+  // What's read goes to the volunteer who's named and to nobody else, and nobody loses anything.
+  spec named = volunteer_key(name_part(line) else "")
+  claim every key: Text {
+    every phrase: Phrase {
+      @has_phrase(key, phrase)
+        == ((old self).has_phrase(key, phrase) or (key == named and read_phrase returned phrase))
+    }
+  }
+
+  claim every key: Text {
+    every away: Slot {
+      @has_away(key, away)
+        == ((old self).has_away(key, away) or (key == named and read_away returned away))
+    }
+  }
+
   before_colon = name_part(line) else ""
   key = volunteer_key(before_colon)
   if key.is_empty() {
@@ -101,10 +125,24 @@ fn Roster.add_phrase(edit self, line: Str) {
   }
 }
 
+// The line has nothing but spaces before any comment.
+spec fn says_nothing(line: Str) -> Bool { line.cut('#').0.chars.all(c => c.is_space()) }
+
 fn Roster.add_line(edit self, whole_line: Str) {
+  // No mistake is passed over.
+  claim if succeeds { check_characters(whole_line) returned _ }
+  claim if succeeds {
+    read_definition never failed and read_phrase never failed and read_away never failed
+  }
+
+  // Nor is any line that has words.
+  claim if succeeds and not says_nothing(whole_line) {
+    read_definition returned _ or read_phrase returned _ or read_away returned _
+  }
+
   check_characters(whole_line)
   (line, _) = whole_line.cut('#')
-  if Words(line).is_at("") { return }
+  if line.chars.all(c => c.is_space()) { return }
 
   if line.cut('=') is (before_equals, some(_)) and not before_equals.has(':') {
     @add_definition(line, before_equals)
@@ -115,9 +153,46 @@ fn Roster.add_line(edit self, whole_line: Str) {
 
 // Returns the volunteers in the order that they first appear.
 pub fn read_roster(file: [u8]) -> List<Volunteer> {
+  spec lines = file.utf8_lossy().trim_prefix("\u{feff}").lines()
+
+  // No line is skipped.
+  claim every line in lines { Roster.add_line(_, line) called }
+  claim Roster.add_line.calls.size == lines.size
+
+  // The file is rejected if any line is wrong, and only then. Each such line is reported.
+  claim fails == Roster.add_line failed _
+  claim if fails Rejected(rejected) {
+    every Roster.add_line(_, line) failed mistake {
+      any found in rejected.mistakes {
+        found.line == line and found.mistake == mistake and lines.get(found.number - 1) == line
+      }
+    }
+  }
+
+  // The volunteers have all the phrases and time away that were read, and no others.
+  claim if succeeds {
+    every phrase: Phrase {
+      (any volunteer in result { volunteer.phrases.has(phrase) }) == (read_phrase returned phrase)
+    }
+  }
+
+  claim if succeeds {
+    every away: Slot {
+      (any volunteer in result { volunteer.away.has(away) }) == (read_away returned away)
+    }
+  }
+
   var roster = Roster {}, mistakes = List<LineMistake>()
   text = file.utf8_lossy()
   for index, line in text.trim_prefix("\u{feff}").lines() {
+    invariant every phrase: Phrase {
+      (any key: Text { roster.has_phrase(key, phrase) }) == (read_phrase returned phrase)
+    }
+
+    invariant every away: Slot {
+      (any key: Text { roster.has_away(key, away) }) == (read_away returned away)
+    }
+
     roster.add_line(line) catch Mistake(mistake) {
       mistakes.push(LineMistake { number: index + 1, line, mistake })
     }

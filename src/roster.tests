@@ -43,6 +43,31 @@ test "each line with a mistake is reported" {
     """
 }
 
+test "one wrong line of any kind, in any place, rejects the file" {
+  (wrong, pointed) = each(
+    ("Ben: every Friday, 10 to 6am", "10"),
+    ("Ben: away someday", "someday"),
+    ("the gala = someday", "someday"),
+    ("someday", "someday"),
+    (", # Ben", ","),
+    ("# \u{7}", "\u{7}"),
+  )
+  var lines: List<Str> = [
+    "Ben: every day, all day",
+    "the fair = 2027-01-08",
+    "",
+    " \t\u{a0}# crew",
+    "Ana: the fair, all day",
+    "Ana: away the fair",
+  ]
+  expect mistakes_in(lines.join("\n")) == ""
+
+  at = each(1..=6)
+  lines.insert(at, wrong)
+  mistakes = mistakes_in(lines.join(each("\n", "\r\n")))
+  expect mistakes.starts_with("{at + 1} [{pointed}] ") and mistakes.lines().size == 1
+}
+
 test "a line needs a name" {
   line = each("every day, all day", "every day, 22:00 to 06:00")
   expect mistakes_in(line) == "1 [every] expected a name and a colon, such as `Ana:`"
