@@ -44,6 +44,22 @@ fn print_shifts(volunteers: [Volunteer], span: Span) {
 fn main() -> u8 {
   // Nothing is listed unless the whole file was understood.
   claim before print_shifts(_, _) { roster.read_roster returned _ }
+  claim never uses Stdout except [print_shifts, cli.read, cli.report]
+
+  // What's listed is the whole roster, over the span that was asked for.
+  claim before print_shifts(volunteers, _) {
+    any roster.read_roster returned found { volunteers == found }
+  }
+
+  claim before print_shifts(_, span) {
+    any cli.read<Options> returned options {
+      span.first == options.first.day_number() and span.last == options.last.day_number()
+    }
+  }
+
+  // A rejected file, or a list that's cut short, never passes for success.
+  claim if roster.read_roster failed _ { result == 1 }
+  claim if roster.read_roster returned _ { (result == 0) == (print_shifts returned _) }
 
   options = cli.read<Options>("shifts") catch e { return cli.report(e) }
   file = io.reader_or_stdin(options.file.path()).read_all() catch e {

@@ -23,6 +23,14 @@ for TZ in UTC0 EST5EDT,M3.2.0,M11.1.0; do
   diff expected out
 done
 
+# Every write to /dev/full fails, as on a full disk. Not every system has it.
+if [ -c /dev/full ]; then
+  code=0
+  "$PROGRAM" crew.txt --from 2027-03-08 --to 2027-03-14 > /dev/full 2> err || code=$?
+  test "$code" = 3
+  grep -q 'the list is incomplete' err
+fi
+
 echo 'Ben: every Friday, 10 to 6' >> crew.txt
 expect_exit 1 crew.txt --from 2027-03-08 --to 2027-03-14
 grep -q '^crew.txt:2:20: ' err
