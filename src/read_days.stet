@@ -212,7 +212,22 @@ fn read_monthly_or_named(edit words: Words, named: NamedDays) -> List<Pattern> {
     else fail word.unexpected("`first` to `fifth`, `last`, or a name that a line above defines")
 }
 
+// No date was read and then ignored. One that follows `ending` or `through` is a pattern's last
+// day, and any other is a pattern's first.
+spec fn has_dates_read(patterns: [Pattern]) -> Bool {
+  (every read_last_date returned day {
+    any pattern in patterns { pattern.last == day }
+  })
+    and every day: DayNumber {
+      not read_date returned day
+        or read_last_date returned day
+        or any pattern in patterns { pattern.first == day }
+    }
+}
+
 pub fn read_days(edit words: Words, named: NamedDays) -> List<Pattern> {
+  claim if succeeds { has_dates_read(result) }
+
   word = words.peek()
   if looks_like_date(word) { return read_dates(edit words) }
   if words.eat("every") { return [read_repeating(edit words)] }
@@ -234,14 +249,28 @@ pub fn read_days(edit words: Words, named: NamedDays) -> List<Pattern> {
 
 // After `except`, a weekday needs no `every`.
 pub fn read_excluded_days(edit words: Words, named: NamedDays) -> List<Pattern> {
+  claim if succeeds { has_dates_read(result) }
+
   if weekday_named(words.peek()) is none { return read_days(edit words, named) }
   [read_repeating(edit words)]
 }
 
 // Reads what follows the = of a definition, where commas separate the kinds of days.
 pub fn read_definition(edit words: Words, named: NamedDays) -> List<Pattern> {
+  // No words are left over, and none of the days are dropped.
+  claim if succeeds { words.is_at("") }
+  claim if succeeds {
+    every read_days returned days {
+      every pattern in days { result.has(pattern) }
+    }
+  }
+
   var patterns = List<Pattern>()
   loop {
+    invariant every read_days returned days {
+      every pattern in days { patterns.has(pattern) }
+    }
+
     // Repeats are dropped, or definitions that use each other could double in size on each line.
     for pattern in read_days(edit words, named) { _ = patterns.push_unique(pattern) }
     if words.is_at("") { return patterns }

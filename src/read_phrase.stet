@@ -29,6 +29,18 @@ fn read_exclusion(edit words: Words, named: NamedDays) -> Slot {
 
 // Reads what follows `away`. It needs its days in full, since "away Friday" may mean just one.
 pub fn read_away(edit words: Words, named: NamedDays, phrases: [Phrase]) -> Slot {
+  // No words are left over, and the time away is just what was read.
+  claim if succeeds { words.is_at("") }
+  claim if succeeds {
+    every read_days returned days { result.days == days }
+  }
+
+  claim if succeeds {
+    every read_hours returned hours { result.hours == hours }
+  }
+
+  claim if succeeds { check_small_hours(result) returned _ }
+
   first_word = words.peek()
   days = read_days(edit words, named)
   hours = read_hours_of_days(edit words)
@@ -40,6 +52,16 @@ pub fn read_away(edit words: Words, named: NamedDays, phrases: [Phrase]) -> Slot
 }
 
 pub fn read_phrase(edit words: Words, named: NamedDays) -> Phrase {
+  // No words are left over, and no exclusion is dropped or goes unchecked.
+  claim if succeeds { words.is_at("") }
+  claim if succeeds {
+    every read_exclusion returned exclusion { result.exclusions.has(exclusion) }
+  }
+
+  claim if succeeds {
+    every exclusion in result.exclusions { check_small_hours(exclusion) returned _ }
+  }
+
   days = read_days(edit words, named)
   if not words.eat(",") { fail words.peek().unexpected("a comma and the hours") }
   if weekday_named(words.peek()) is not none {

@@ -80,3 +80,16 @@ test "words end at spaces and commas" {
   expect words.since(first) == Spot { start: 6, end: 20 }
   expect not words.eat("9") and words.eat("9am") and words.is_at("")
 }
+
+// The readers' claims take an empty word for the end of the line, so it mustn't come any sooner.
+test "the words have all of a line but its spaces" (parts: List<Text>) {
+  line = parts.join(each(" ", ",", "\u{a0}, "))
+  var words = Words(line), joined = ""
+  while not words.is_at("") {
+    word = words.next()
+    expect word.text == line[word.spot.start..word.spot.end].lower_ascii()
+    joined.add(word.text)
+  }
+
+  expect joined.char_list() == line.lower_ascii().char_list().filter(c => not c.is_space())
+}
