@@ -1,5 +1,5 @@
 // Writes generated phrases out as text, and compares their printed shifts with a slow model's. The
-// model has its own calendar, marks the hours one by one, and calls none of the program's code.
+// model has its own calendar, marks the minutes one by one, and calls none of the program's code.
 import ./helpers { mistakes_in, shifts_in }
 
 const weekday_names = ["Monday", "Tuesday", "Wednesday", "Thursday", "Friday", "Saturday", "Sunday"]
@@ -31,8 +31,17 @@ const calendar_days: List<ModelDay> = model_calendar()
 type At = Int where 2 <= it <= 119
 type InWeek = Int where 0 <= it < 7
 type InMonth = Int where 0 <= it < 6
-type StartHour = Int where 0 <= it < 24
-type Length = Int where 1 <= it <= 24
+type InDay = Int where 0 <= it < 24
+type InHour = Int where 0 <= it < 60
+
+// The hour and the minute are drawn separately, so that two times are often the same.
+data ModelTime { hour: InDay, past: InHour }
+
+// Hours whose start and end are the same last for 24 hours.
+type ModelHours =
+  | whole_day
+  | twelve_hour(ModelTime, ModelTime)
+  | twenty_four_hour(ModelTime, ModelTime)
 
 type Days =
   | every_day
@@ -42,7 +51,7 @@ type Days =
   | dates(At, At)
   | season(At, At)
 
-data Time { days: Days, start: StartHour, length: Length }
+data Time { days: Days, hours: ModelHours }
 data Line { offered: Time, exclusions: List<Time> }
 
 fn date_text(at: Int) -> Text {
@@ -96,42 +105,77 @@ fn Days.has_day(self, at: Int) -> Bool {
   }
 }
 
-fn Time.hours_text(self) -> Text {
-  end = (@start + @length) % 24
-  "{@start.zero_pad(2)}:00 to {end.zero_pad(2)}:00{if @length == 24 { " next day" } else { "" }}"
+fn ModelTime.minute(self) -> Int { @hour * 60 + @past }
+
+fn ModelTime.on_24_hour_clock(self) -> Text { "{@hour.zero_pad(2)}:{@past.zero_pad(2)}" }
+
+fn ModelTime.on_12_hour_clock(self, midnight: Str) -> Text {
+  if @minute() == 0 { return midnight }
+  if @minute() == 12 * 60 { return "noon" }
+
+  past = if @past == 0 { "" } else { ":{@past.zero_pad(2)}" }
+  "{(@hour + 11) % 12 + 1}{past}{if @hour < 12 { "am" } else { "pm" }}"
+}
+
+fn ModelHours.written(self) -> Text {
+  match self {
+    :whole_day => "all day"
+    :twelve_hour(start, end) => {
+      next_day = if start == end and end.minute() > 0 { " next day" } else { "" }
+      "{start.on_12_hour_clock("00:00")} to {end.on_12_hour_clock("midnight")}{next_day}"
+    }
+    :twenty_four_hour(start, end) => {
+      next_day = if start == end { " next day" } else { "" }
+      "{start.on_24_hour_clock()} to {end.on_24_hour_clock()}{next_day}"
+    }
+  }
+}
+
+// Returns the first minute and the end of these hours on a day, counted from the calendar's start.
+fn ModelHours.on(self, at: Int) -> (Int, Int) {
+  match self {
+    :whole_day => (at * 1440, (at + 1) * 1440)
+    :twelve_hour(start, end) | :twenty_four_hour(start, end) => {
+      ends_on = if end.minute() > start.minute() { at } else { at + 1 }
+      (at * 1440 + start.minute(), ends_on * 1440 + end.minute())
+    }
+  }
+}
+
+fn Time.as_time_off(self) -> Text {
+  if @hours is :whole_day { @days.written() } else { "{@days.written()} from {@hours.written()}" }
 }
 
 fn Time.as_exclusion(self) -> Text {
-  if @start == 0 and @length == 24 { return @days.written() }
-  if @days is :every_day { return @hours_text() }
-  "{@days.written()} from {@hours_text()}"
+  if @days is :every_day and @hours is not :whole_day { @hours.written() } else { @as_time_off() }
 }
 
 fn Line.written(self) -> Text {
   excepts = @exclusions.map(exclusion => ", except {exclusion.as_exclusion()}").join("")
-  "Ana: {@offered.days.written()}, {@offered.hours_text()}{excepts}\n"
+  "Ana: {@offered.days.written()}, {@offered.hours.written()}{excepts}\n"
 }
 
-// Returns the first hour and the end of each run of free hours in each day's offer.
+// Returns the first minute and the end of each run of free minutes in each day's offer.
 fn model_runs(line: Line, away: [Time]) -> List<(Int, Int)> {
-  var is_free = List.filled((calendar_days.size + 1) * 24, true)
+  var is_free = List.filled((calendar_days.size + 1) * 1440, true)
   for time_off in line.exclusions + away {
     for at in 0..calendar_days.size {
       if not time_off.days.has_day(at) { continue }
-      for hour in 0..time_off.length { is_free[at * 24 + time_off.start + hour] = false }
+      (start, end) = time_off.hours.on(at)
+      for minute in start..end { is_free[minute] = false }
     }
   }
 
   var runs = List<(Int, Int)>()
   for at in 0..calendar_days.size {
     if not line.offered.days.has_day(at) { continue }
-    first_hour = at * 24 + line.offered.start
-    for hour in first_hour..first_hour + line.offered.length {
-      if not is_free[hour] { continue }
-      if hour > first_hour and is_free[hour - 1] {
+    (start, end) = line.offered.hours.on(at)
+    for minute in start..end {
+      if not is_free[minute] { continue }
+      if minute > start and is_free[minute - 1] {
         runs[runs.size - 1].1 += 1
       } else {
-        runs.push((hour, hour + 1))
+        runs.push((minute, minute + 1))
       }
     }
   }
@@ -140,12 +184,17 @@ fn model_runs(line: Line, away: [Time]) -> List<(Int, Int)> {
 }
 
 fn model_text(start: Int, end: Int) -> Text {
-  labels = [start / 24, (end - 1) / 24].map(at => {
+  days = [start / 1440, (end - 1) / 1440]
+  labels = days.map(at => {
     "{weekday_names[calendar_days[at].weekday].first_bytes(3)} {date_text(at)} "
   })
 
-  end_label = if labels[0] == labels[1] { "" } else { labels[1][..] }
-  "{labels[0]}{(start % 24).zero_pad(2)}:00 to {end_label}{((end - 1) % 24 + 1).zero_pad(2)}:00"
+  times = [start - days[0] * 1440, end - days[1] * 1440].map(minute => {
+    "{(minute / 60).zero_pad(2)}:{(minute % 60).zero_pad(2)}"
+  })
+
+  end_label = if days[0] == days[1] { "" } else { labels[1][..] }
+  "{labels[0]}{times[0]} to {end_label}{times[1]}"
 }
 
 // There's just one reason to refuse what's generated here.
@@ -170,13 +219,13 @@ test "the printed shifts are the model's" (lines: [Line; 2], time_away: Time?, e
 
   if time_away is some(time_off) {
     away.push(time_off)
-    away_line = "Ana: away {time_off.days.written()} from {time_off.hours_text()}"
+    away_line = "Ana: away {time_off.as_time_off()}"
     if is_accepted(file + away_line) { file.add(away_line) }
   }
 
   runs = Set.of(lines.flat_map(line => model_runs(line, away))).keys().sorted()
   expected = runs
-    .filter(((start, end)) => end > first * 24 and start < (last + 1) * 24)
+    .filter(((start, end)) => end > first * 1440 and start < (last + 1) * 1440)
     .map(((start, end)) => model_text(start, end))
   expect shifts_in(file, date_text(first), date_text(last)) == expected
 }
