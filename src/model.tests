@@ -43,13 +43,23 @@ type ModelHours =
   | twelve_hour(ModelTime, ModelTime)
   | twenty_four_hour(ModelTime, ModelTime)
 
-type Days =
+// The first and last of some weekdays, or of some dates.
+type WeekdayRun = (InWeek, InWeek)
+type DateRun = (At, At)
+
+// Each case has the first item of an `and` list, and then the others.
+type Repeat =
   | every_day
-  | weekdays(InWeek, InWeek)
-  | every_other(At, InWeek)  // The starting date, and how many more days there are in the run.
-  | of_month(InMonth, InWeek)
-  | dates(At, At)
-  | season(At, At)
+  | weekdays(WeekdayRun, List<WeekdayRun>)
+  | of_month(InMonth, List<InMonth>, InWeek)
+  | seasons(DateRun, List<DateRun>)
+
+data Bounds { starting: At?, ending: At? }
+
+// The first run begins on the starting date's weekday, and has `more` days after that one.
+data Alternate { starting: At, more: InWeek, others: List<WeekdayRun>, ending: At? }
+
+type Days = repeating(Repeat, Bounds) | every_other(Alternate) | dates(DateRun, List<DateRun>)
 
 data Time { days: Days, hours: ModelHours }
 data Line { offered: Time, exclusions: List<Time> }
@@ -63,45 +73,112 @@ fn run_text(first: Str, last: Str) -> Text {
   if first == last { first } else { "{first} through {last}" }
 }
 
-fn Days.written(self) -> Text {
+// The run may go round the end of the week or the year.
+fn is_in_run(run: (Int, Int), position: Int) -> Bool {
+  (first, last) = run
+  if first <= last { first <= position <= last } else { not (last < position < first) }
+}
+
+// Leaves out each run that repeats a weekday, since that's refused.
+fn distinct_runs(first: WeekdayRun, others: [WeekdayRun]) -> List<WeekdayRun> {
+  var runs: List<WeekdayRun> = [first]
+  for run in others {
+    if not runs.any(kept => is_in_run(kept, run.0) or is_in_run(run, kept.0)) { runs.push(run) }
+  }
+
+  runs
+}
+
+fn weekdays_text(runs: [WeekdayRun]) -> Text {
+  runs.map(run => run_text(weekday_names[run.0], weekday_names[run.1])).join(" and ")
+}
+
+fn yearly_text(at: Int) -> Text { "{calendar_days[at].month_name} {calendar_days[at].day}" }
+
+fn Repeat.written(self) -> Text {
   match self {
     :every_day => "every day"
-    :weekdays(first, last) => "every {run_text(weekday_names[first], weekday_names[last])}"
-    :every_other(start, more) => {
-      first = calendar_days[start].weekday
-      run = run_text(weekday_names[first], weekday_names[(first + more) % 7])
-      "every other {run} starting {date_text(start)}"
+    :weekdays(first, others) => "every {weekdays_text(distinct_runs(first, others))}"
+    :of_month(first, others, weekday) => {
+      counts = Set.of(others + [first]).keys().map(nth => Text(ordinal_names[nth]))
+      "the {counts.join(" and ")} {weekday_names[weekday]} of each month"
     }
-    :of_month(nth, weekday) => "the {ordinal_names[nth]} {weekday_names[weekday]} of each month"
-    :dates(a, b) => run_text(date_text(min(a, b)), date_text(max(a, b)))
-    :season(a, b) => {
-      first = "{calendar_days[a].month_name} {calendar_days[a].day}"
-      "every {run_text(first, "{calendar_days[b].month_name} {calendar_days[b].day}")}"
+    :seasons(first, others) => {
+      runs = (others + [first]).map(run => run_text(yearly_text(run.0), yearly_text(run.1)))
+      "every {runs.join(" and ")}"
     }
   }
 }
 
-fn Days.has_day(self, at: Int) -> Bool {
+fn Repeat.has_day(self, at: Int) -> Bool {
   date = calendar_days[at]
   match self {
     :every_day => true
-    :weekdays(first, last) => {
-      if first <= last { first <= date.weekday <= last } else { not (last < date.weekday < first) }
-    }
-    :every_other(start, more) => {
-      for run_start in start..=at by 14 {
-        if at <= run_start + more { return true }
-      }
-
-      false
-    }
-    :of_month(nth, weekday) => {
+    :weekdays(first, others) =>
+      distinct_runs(first, others).any(run => is_in_run(run, date.weekday))
+    :of_month(first, others, weekday) => {
       if date.weekday != weekday { return false }
       alike = calendar_days.filter(other => other.month == date.month and other.weekday == weekday)
-      (if ordinal_names[nth] == "last" { alike.last() } else { alike.get(nth) }) == date
+      (others + [first]).any(nth => {
+        (if ordinal_names[nth] == "last" { alike.last() } else { alike.get(nth) }) == date
+      })
     }
-    :dates(a, b) => min(a, b) <= at <= max(a, b)
-    :season(a, b) => if a <= b { a <= at <= b } else { not (b < at < a) }
+    :seasons(first, others) => (others + [first]).any(run => is_in_run(run, at))
+  }
+}
+
+// An `ending` that's before its `starting` is refused, so those two change places.
+fn Bounds.in_order(self) -> Bounds {
+  (some(a), some(b)) = (@starting, @ending) else return self
+  Bounds { starting: min(a, b), ending: max(a, b) }
+}
+
+fn Bounds.written(self) -> Text {
+  bounds = @in_order()
+  (bounds.starting.map(at => " starting {date_text(at)}") else "")
+    + (bounds.ending.map(at => " ending {date_text(at)}") else "")
+}
+
+fn Bounds.has_day(self, at: Int) -> Bool {
+  bounds = @in_order()
+  (bounds.starting else at) <= at <= (bounds.ending else at)
+}
+
+fn Alternate.bounds(self) -> Bounds { Bounds { starting: @starting, ending: @ending } }
+
+fn Alternate.first_day(self) -> Int { min(@starting, @ending else @starting) }
+
+fn Alternate.runs(self) -> List<WeekdayRun> {
+  first = calendar_days[@first_day()].weekday
+  distinct_runs((first, (first + @more) % 7), @others)
+}
+
+fn Alternate.has_day(self, at: Int) -> Bool {
+  if not @bounds().has_day(at) { return false }
+  for week_start in @first_day()..=at by 14 {
+    if at < week_start + 7 {
+      return @runs().any(run => is_in_run(run, calendar_days[at].weekday))
+    }
+  }
+
+  false
+}
+
+fn Days.written(self) -> Text {
+  match self {
+    :repeating(repeat, bounds) => repeat.written() + bounds.written()
+    :every_other(weeks) => "every other {weekdays_text(weeks.runs())}{weeks.bounds().written()}"
+    :dates(first, others) => (others + [first])
+      .map(((a, b)) => run_text(date_text(min(a, b)), date_text(max(a, b))))
+      .join(" and ")
+  }
+}
+
+fn Days.has_day(self, at: Int) -> Bool {
+  match self {
+    :repeating(repeat, bounds) => bounds.has_day(at) and repeat.has_day(at)
+    :every_other(weeks) => weeks.has_day(at)
+    :dates(first, others) => (others + [first]).any(((a, b)) => min(a, b) <= at <= max(a, b))
   }
 }
 
@@ -146,8 +223,11 @@ fn Time.as_time_off(self) -> Text {
   if @hours is :whole_day { @days.written() } else { "{@days.written()} from {@hours.written()}" }
 }
 
+// After `except`, weekdays need no `every`, and daily hours need no days.
 fn Time.as_exclusion(self) -> Text {
-  if @days is :every_day and @hours is not :whole_day { @hours.written() } else { @as_time_off() }
+  written = @as_time_off()
+  if @days is :repeating(:weekdays(_, _), _) { return written.trim_prefix("every ") }
+  written.trim_prefix("every day from ")
 }
 
 fn Line.written(self) -> Text {
