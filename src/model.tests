@@ -59,7 +59,11 @@ data Bounds { starting: At?, ending: At? }
 // The first run begins on the starting date's weekday, and has `more` days after that one.
 data Alternate { starting: At, more: InWeek, others: List<WeekdayRun>, ending: At? }
 
-type Days = repeating(Repeat, Bounds) | every_other(Alternate) | dates(DateRun, List<DateRun>)
+type Days =
+  | repeating(Repeat, Bounds)
+  | every_other(Alternate)
+  | dates(DateRun, List<DateRun>)
+  | named(Days, List<Days>)  // These go in a definition, which may use other names.
 
 data Time { days: Days, hours: ModelHours }
 data Line { offered: Time, exclusions: List<Time> }
@@ -164,13 +168,21 @@ fn Alternate.has_day(self, at: Int) -> Bool {
   false
 }
 
-fn Days.written(self) -> Text {
+// The right side of each definition that a file needs. The first is named `days-0`, and so on.
+type Definitions = List<Text>
+
+fn Days.written(self, edit definitions: Definitions) -> Text {
   match self {
     :repeating(repeat, bounds) => repeat.written() + bounds.written()
     :every_other(weeks) => "every other {weekdays_text(weeks.runs())}{weeks.bounds().written()}"
     :dates(first, others) => (others + [first])
       .map(((a, b)) => run_text(date_text(min(a, b)), date_text(max(a, b))))
       .join(" and ")
+    :named(first, others) => {
+      definition = (others + [first]).map(days => days.written(edit definitions)).join(", ")
+      _ = definitions.push_unique(definition)
+      "the days-{definitions.find(definition) else panic("it was just added")}"
+    }
   }
 }
 
@@ -179,6 +191,7 @@ fn Days.has_day(self, at: Int) -> Bool {
     :repeating(repeat, bounds) => bounds.has_day(at) and repeat.has_day(at)
     :every_other(weeks) => weeks.has_day(at)
     :dates(first, others) => (others + [first]).any(((a, b)) => min(a, b) <= at <= max(a, b))
+    :named(first, others) => first.has_day(at) or others.any(days => days.has_day(at))
   }
 }
 
@@ -219,20 +232,45 @@ fn ModelHours.on(self, at: Int) -> (Int, Int) {
   }
 }
 
-fn Time.as_time_off(self) -> Text {
-  if @hours is :whole_day { @days.written() } else { "{@days.written()} from {@hours.written()}" }
+fn Time.as_time_off(self, edit definitions: Definitions) -> Text {
+  days = @days.written(edit definitions)
+  if @hours is :whole_day { days } else { "{days} from {@hours.written()}" }
 }
 
 // After `except`, weekdays need no `every`, and daily hours need no days.
-fn Time.as_exclusion(self) -> Text {
-  written = @as_time_off()
+fn Time.as_exclusion(self, edit definitions: Definitions) -> Text {
+  written = @as_time_off(edit definitions)
   if @days is :repeating(:weekdays(_, _), _) { return written.trim_prefix("every ") }
   written.trim_prefix("every day from ")
 }
 
-fn Line.written(self) -> Text {
-  excepts = @exclusions.map(exclusion => ", except {exclusion.as_exclusion()}").join("")
-  "Ana: {@offered.days.written()}, {@offered.hours.written()}{excepts}\n"
+fn Line.written(self, edit definitions: Definitions) -> Text {
+  var written = "{@offered.days.written(edit definitions)}, {@offered.hours.written()}"
+  for exclusion in @exclusions {
+    written.add(", except {exclusion.as_exclusion(edit definitions)}")
+  }
+
+  written
+}
+
+data File { definitions: Definitions = [], lines: Text = "" }
+
+fn File.with_phrase(self, name: Str, line: Line) -> File {
+  var definitions = @definitions
+  phrase = line.written(edit definitions)
+  File { definitions, lines: "{@lines}{name}: {phrase}\n" }
+}
+
+fn File.with_away(self, name: Str, time_off: Time) -> File {
+  var definitions = @definitions
+  away = time_off.as_time_off(edit definitions)
+  File { definitions, lines: "{@lines}{name}: away {away}\n" }
+}
+
+fn File.written(self) -> Text {
+  var written = ""
+  for index, definition in @definitions { written.add("the days-{index} = {definition}\n") }
+  written + @lines
 }
 
 // Returns the first minute and the end of each run of free minutes in each day's offer.
@@ -278,34 +316,35 @@ fn model_text(start: Int, end: Int) -> Text {
 }
 
 // There's just one reason to refuse what's generated here.
-fn is_accepted(file: Str) -> Bool {
-  mistakes = mistakes_in(file)
-  expect mistakes.is_empty() or mistakes.ends_with("on the next day: name that day")
+fn File.is_accepted(self) -> Bool {
+  mistakes = mistakes_in(@written())
+  expect mistakes.is_empty()
+    or (mistakes.lines().size == 1 and mistakes.ends_with("on the next day: name that day"))
   mistakes.is_empty()
 }
 
 test "the printed shifts are the model's" (lines: [Line; 2], time_away: Time?, edges: (At, At)) {
   (first, last) = (min(edges.0, edges.1), max(edges.0, edges.1))
-  var file = "", away = List<Time>()
+  var file = File {}, away = List<Time>()
   for line in lines {
     // An exclusion that's refused for naming the wrong day is left out of the file, but stays in
     // the model, since it has to be one that takes nothing.
     accepted = line.exclusions.filter(exclusion => {
-      is_accepted(Line { ..line, exclusions: [exclusion] }.written())
+      File {}.with_phrase("Ana", Line { ..line, exclusions: [exclusion] }).is_accepted()
     })
 
-    file.add(Line { ..line, exclusions: accepted }.written())
+    file = file.with_phrase("Ana", Line { ..line, exclusions: accepted })
   }
 
   if time_away is some(time_off) {
     away.push(time_off)
-    away_line = "Ana: away {time_off.as_time_off()}"
-    if is_accepted(file + away_line) { file.add(away_line) }
+    longer = file.with_away("Ana", time_off)
+    if longer.is_accepted() { file = longer }
   }
 
   runs = Set.of(lines.flat_map(line => model_runs(line, away))).keys().sorted()
   expected = runs
     .filter(((start, end)) => end > first * 1440 and start < (last + 1) * 1440)
     .map(((start, end)) => model_text(start, end))
-  expect shifts_in(file, date_text(first), date_text(last)) == expected
+  expect shifts_in(file.written(), date_text(first), date_text(last)) == expected
 }
