@@ -1,6 +1,8 @@
 // Writes generated phrases out as text, and compares their printed shifts with a slow model's. The
 // model has its own calendar, marks the minutes one by one, and calls none of the program's code.
+import server/scenarios { CommandResult, run_command }
 import ./helpers { mistakes_in, shifts_in }
+import ./main
 
 const weekday_names = ["Monday", "Tuesday", "Wednesday", "Thursday", "Friday", "Saturday", "Sunday"]
 const ordinal_names = ["first", "second", "third", "fourth", "fifth", "last"]
@@ -323,17 +325,29 @@ fn File.is_accepted(self) -> Bool {
   mistakes.is_empty()
 }
 
+// An exclusion that's refused for naming the wrong day is left out of the file, but stays in the
+// model, since it has to be one that takes nothing.
+fn Line.without_refused_exclusions(self) -> Line {
+  exclusions = @exclusions.filter(exclusion => {
+    File {}.with_phrase("Ana", Line { ..self, exclusions: [exclusion] }).is_accepted()
+  })
+
+  Line { ..self, exclusions }
+}
+
+fn model_shifts(lines: [Line], away: [Time], first: Int, last: Int) -> List<Text> {
+  Set.of(lines.flat_map(line => model_runs(line, away)))
+    .keys()
+    .sorted()
+    .filter(((start, end)) => end > first * 1440 and start < (last + 1) * 1440)
+    .map(((start, end)) => model_text(start, end))
+}
+
 test "the printed shifts are the model's" (lines: [Line; 2], time_away: Time?, edges: (At, At)) {
   (first, last) = (min(edges.0, edges.1), max(edges.0, edges.1))
   var file = File {}, away = List<Time>()
   for line in lines {
-    // An exclusion that's refused for naming the wrong day is left out of the file, but stays in
-    // the model, since it has to be one that takes nothing.
-    accepted = line.exclusions.filter(exclusion => {
-      File {}.with_phrase("Ana", Line { ..line, exclusions: [exclusion] }).is_accepted()
-    })
-
-    file = file.with_phrase("Ana", Line { ..line, exclusions: accepted })
+    file = file.with_phrase("Ana", line.without_refused_exclusions())
   }
 
   if time_away is some(time_off) {
@@ -342,9 +356,78 @@ test "the printed shifts are the model's" (lines: [Line; 2], time_away: Time?, e
     if longer.is_accepted() { file = longer }
   }
 
-  runs = Set.of(lines.flat_map(line => model_runs(line, away))).keys().sorted()
-  expected = runs
-    .filter(((start, end)) => end > first * 1440 and start < (last + 1) * 1440)
-    .map(((start, end)) => model_text(start, end))
-  expect shifts_in(file.written(), date_text(first), date_text(last)) == expected
+  expect shifts_in(file.written(), date_text(first), date_text(last))
+    == model_shifts(lines, away, first, last)
+}
+
+// Each row is one volunteer's name, in three spellings. Rows that begin alike are different people.
+const spellings = [
+  ["Ana", "ANA", " ana "],
+  ["Ana Lee", "ana  lee", "Ana\u{a0}LEE"],
+  ["Zoë", "ZOË", "Zoe\u{308}"],
+]
+
+type OneOfThree = Int where 0 <= it < 3
+type Statement = offer(Line) | away(Time) | comment
+data Entry { who: OneOfThree, spelling: OneOfThree, statement: Statement }
+data ModelVolunteer { name: Text, lines: List<Line> = [], away: List<Time> = [] }
+
+// Writes the entries as a file, and gathers what each volunteer said.
+fn crew_of(entries: [Entry]) -> (File, List<ModelVolunteer>) {
+  var file = File {}, crew = Map<Int, ModelVolunteer>()
+  for entry in entries {
+    name = spellings[entry.who][entry.spelling]
+    match entry.statement {
+      :comment => file.lines.add("\n# {name}: every day, all day\n")
+      :offer(line) => {
+        file = file.with_phrase(name, line.without_refused_exclusions())
+        shown = name.replace("\u{a0}", " ").words().list().join(" ")
+        crew.get_or_insert(entry.who, ModelVolunteer { name: shown }).lines.push(line)
+      }
+      :away(time_off) => {
+        longer = file.with_away(name, time_off)
+        edit volunteer = crew.get(entry.who) else {
+          expect mistakes_in(longer.written()).ends_with("no line above gives hours for this name")
+          continue
+        }
+
+        if longer.is_accepted() {
+          file = longer
+          volunteer.away.push(time_off)
+        } else {
+          // It has to be one that takes nothing from the lines above it.
+          for edit line in volunteer.lines { line.exclusions.push(time_off) }
+        }
+      }
+    }
+  }
+
+  (file, crew.values())
+}
+
+fn abbreviated(file: Str) -> Text {
+  var short = Text(file)
+  for name in weekday_names[..] + ["December", "January", "February", "March"] {
+    short = short.replace(name, name.first_bytes(3).upper_ascii())
+  }
+
+  short
+}
+
+test "a whole crew's list is the model's" (entries: [Entry; 10], is_short: Bool, edges: (At, At))
+    with scenarios {
+  (file, crew) = crew_of(entries)
+  input = if is_short { abbreviated(file.written()) } else { file.written() }
+
+  scenarios.run(main.main, autostart: false, () => {
+    for (first, last) in [(2, 119), (min(edges.0, edges.1), max(edges.0, edges.1))] {
+      lists = crew.map(volunteer => {
+        shifts = model_shifts(volunteer.lines, volunteer.away, first, last)
+        "{volunteer.name}\n  {if shifts.is_empty() { "no shifts" } else { shifts.join("\n  ") }}\n"
+      })
+
+      expect run_command("- --from {date_text(first)} --to {date_text(last)}", input: input)
+        == CommandResult { stdout: lists.join("\n") }
+    }
+  })
 }
