@@ -63,3 +63,66 @@ test "malformed hours are refused" {
   expect refusal("9am") == "[] expected `to`, but the line ends"
   expect refusal("9am to 5pm next day").starts_with("[5pm next day] that's more than 24 hours")
 }
+
+// A way to write a time. `could_take_pm` is true of one like 10:30, which has no am or pm itself.
+data Spelling { text: Text, minute: Int, has_am_pm: Bool = false, could_take_pm: Bool = false }
+
+fn spellings() -> List<Spelling> {
+  var all: List<Spelling> = [
+    Spelling { text: "noon", minute: 720 },
+    Spelling { text: "midnight", minute: 1440 },
+    Spelling { text: "24:00", minute: 1440 },
+  ]
+  for hour in 0..24 {
+    for past in [0, 1, 59] {
+      minute = hour * 60 + past
+      text = "{hour.zero_pad(2)}:{past.zero_pad(2)}"
+      all.push(Spelling { text, minute, could_take_pm: 1 <= hour <= 12 })
+      if minute % 720 == 0 { continue }
+
+      figures = "{(hour + 11) % 12 + 1}{if past == 0 { "" } else { text[2..] }}"
+      all.push(Spelling {
+        text: figures + if hour < 12 { "am" } else { "pm" },
+        minute,
+        has_am_pm: true,
+      })
+    }
+  }
+
+  all
+}
+
+// How long README.md says that the hours last, or none if it refuses them.
+fn expected_length(start: Spelling, end: Spelling, is_next_day: Bool) -> Int? {
+  if start.minute == 1440 { return none }
+  if (start.could_take_pm and end.has_am_pm) or (end.could_take_pm and start.has_am_pm) {
+    return none
+  }
+
+  length = end.minute
+    - start.minute
+    + if is_next_day or end.minute < start.minute { 1440 } else { 0 }
+  if 1 <= length <= 1440 { length } else { none }
+}
+
+test "any two times, on either clock, are read as README.md says or refused" {
+  next_day = each("", " next day")
+  times = spellings()
+  for start in times {
+    for end in times {
+      text = "{start.text} to {end.text}{next_day}"
+      if expected_length(start, end, is_next_day: next_day != "") is some(length) {
+        expect hours_of(text) == (start.minute, start.minute + length)
+      } else {
+        expect refusal(text) != "accepted"
+      }
+    }
+  }
+}
+
+test "a bare hour is never read as a time" {
+  hour = each(0..25)
+  bare = hour.zero_pad(each(1, 2))
+  expect refusal("{bare} to midnight").starts_with("[{bare}] ")
+  expect refusal("00:30 to {bare}").starts_with("[{bare}] ")
+}
