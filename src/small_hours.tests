@@ -28,3 +28,62 @@ test "time away is checked against the lines above it" {
   expect mistakes_in("{friday}{away}") == "2 [2027-01-08 from 2am to 3am] {advice}"
   expect mistakes_in("{friday}Ana: every Thursday, 10pm to 6am\n{away}") == ""
 }
+
+test "time away isn't checked against the lines below it, or another volunteer's" {
+  friday = "every Friday, 10pm to 6am\n"
+  away = "Ana: every Monday, all day\nAna: away 2027-01-08 from 2am to 3am\n"
+  expect mistakes_in(each("{away}Ana: {friday}", "Ben: {friday}{away}")) == ""
+}
+
+// Whole hours that begin on a weekday, where Monday is 0.
+data Weekly { weekday: Int, start: Int, end: Int }
+
+fn Weekly.day_text(self) -> Str { Weekday.all[@weekday].title }
+
+fn Weekly.hours_text(self) -> Text {
+  "{@start.zero_pad(2)}:00 to {@end.zero_pad(2)}:00{if @start == @end { " next day" } else { "" }}"
+}
+
+fn Weekly.hours_of_week(self) -> Set<Int> {
+  var hours = Set<Int>(), hour = @weekday * 24 + @start
+  loop {
+    hours.add(hour % (7 * 24))
+    hour += 1
+    if hour % 24 == @end { return hours }
+  }
+}
+
+test "an exclusion is refused just when it names the shift's day, and only meets it a day later" {
+  clock = [0, 2, 6, 7, 22]
+  offered = Weekly { weekday: each(0, 2, 3, 6), start: each(0, 6, 22), end: each(0, 2, 6, 23) }
+  shift = offered.hours_of_week()
+  for weekday in 0..7 {
+    for start in clock {
+      for end in clock {
+        exclusion = Weekly { weekday, start, end }
+        is_ambiguous = weekday == offered.weekday
+          and not shift.has_any(exclusion.hours_of_week())
+          and shift.has_any(Weekly { ..exclusion, weekday: weekday + 1 }.hours_of_week())
+        excluded = "{exclusion.day_text()} from {exclusion.hours_text()}"
+        expect refusal("every {offered.day_text()}, {offered.hours_text()}, except {excluded}")
+          == if is_ambiguous { "[{excluded}] {advice}" } else { "" }
+      }
+    }
+  }
+}
+
+test "the check knows the weekdays of each kind of days" {
+  friday = each(
+    "every other Friday starting 2027-01-08",
+    "the second Friday of each month",
+    "2027-01-08",
+    "2027-01-08 through 2027-01-13",
+  )
+  exclusion = "2027-01-08 from 2am to 3am"
+  expect refusal("{friday}, 10pm to 6am, except {exclusion}") == "[{exclusion}] {advice}"
+}
+
+test "where the weekdays don't show a miss, the calendar day is used" {
+  days = each("every day", "every January 8", "2027-01-08 through 2027-01-14")
+  expect refusal("{days}, 10pm to 6am, except 2027-01-08 from 2am to 3am") == ""
+}
