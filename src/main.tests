@@ -48,6 +48,14 @@ test "a mistake is pointed to, and nobody's shifts are listed" with scenarios {
   })
 }
 
+test "every wrong line is shown, however many there are" with scenarios {
+  with_file("Ana: every day, all day\nBen: someday\n".repeat(200), () => {
+    ended = run_command("crew.txt {one_week}")
+    expect ended.exit_code == 1 and ended.stdout.is_empty()
+    for pair in 1..=200 { expect ended.stderr.count("crew.txt:{2 * pair}:6: ") == 1 }
+  })
+}
+
 test "a wrong command line or a missing file exits with 2" with scenarios {
   (arguments, message) = each(
     ("gone.txt --from 2027-01-04 --to 2027-01-10", "no such file"),

@@ -76,6 +76,7 @@ test "wrong dates are refused" {
     == "[2027-01-07] this is before the first date, 2027-01-08"
   expect refusal("every day, all day, starting 2027-01-08")
     .starts_with("[starting] this goes straight")
+  expect refusal("every day, all day, ending 2027-01-08").starts_with("[ending] this goes straight")
 }
 
 // 2026 has 53 ISO weeks, so counting odd and even week numbers would slip here.
@@ -149,4 +150,33 @@ test "doubtful yearly dates are refused" {
   expect refusal("every April 1st, all day").starts_with("[1st] expected a day of the month")
   expect refusal("every May 1 through May 1, all day")
     == "[May 1 through May 1] this could be one day or the whole year"
+}
+
+test "each month is read by its name, or its first three letters" {
+  names = "January February March April May June July August September October November December"
+  for index, name in names.words().list() {
+    expect dates_of("every {name} 15 and {name[..3]} 16", "2027-01-01", "2027-12-31")
+      == "2027-{(index + 1).zero_pad(2)}-15 2027-{(index + 1).zero_pad(2)}-16"
+  }
+}
+
+test "every count in a long list is kept" {
+  days = "the first and second and fourth and last Friday of each month"
+  expect dates_of(days, "2027-01-01", "2027-01-31") == "2027-01-01 2027-01-08 2027-01-22 2027-01-29"
+}
+
+test "a repeat is refused wherever it is in a list" {
+  weekday = each("Mon", "Wed", "Fri")
+  expect refusal("every Mon and Wed and Fri and {weekday}, all day")
+    == "[{weekday}] this repeats a weekday"
+
+  count = each("first", "third", "last")
+  expect refusal("the first and third and last and {count} Friday of each month, all day")
+    == "[{count}] this repeats a week of the month"
+}
+
+test "alternate weeks can't start on any other weekday, even one that's named" {
+  days = each("Monday", "Monday and Thursday", "Monday through Sunday")
+  date = "2027-01-{each(5..11).zero_pad(2)}"
+  expect refusal("every other {days} starting {date}, all day").starts_with("[{date}] this is a ")
 }

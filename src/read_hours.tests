@@ -120,6 +120,12 @@ test "any two times, on either clock, are read as README.md says or refused" {
   }
 }
 
+test "an hour of one digit needs am or pm" {
+  time = "{each(0..10)}:30"
+  expect refusal("{time} to midnight").starts_with("[{time}] ")
+  expect refusal("00:15 to {time}").starts_with("[{time}] ")
+}
+
 test "a bare hour is never read as a time" {
   hour = each(0..25)
   bare = hour.zero_pad(each(1, 2))

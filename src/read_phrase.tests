@@ -51,6 +51,12 @@ test "an exclusion's hours are tied to its days by `from`" {
   expect refusal("every day, all day, except").starts_with("[] expected days")
 }
 
+test "excluded hours may begin at noon, but not at midnight" {
+  expect friday_night("noon to 11pm") == ["Fri 2027-01-08 23:00 to Sat 2027-01-09 06:00"]
+  expect refusal("every day, all day, except midnight to 6am")
+    .starts_with("[midnight] hours that begin at midnight")
+}
+
 test "excluded hours that are joined by a dash aren't taken for a date" {
   expect refusal("every day, all day, except 2am-3am").starts_with("[2am-3am] expected a time")
 }

@@ -68,6 +68,16 @@ test "one wrong line of any kind, in any place, rejects the file" {
   expect mistakes.starts_with("{at + 1} [{pointed}] ") and mistakes.lines().size == 1
 }
 
+test "a name may end in a digit, and is one person only if its words are the same" {
+  names: List<Text> = ["Ana 2", "Ana", "Jo Ann", "Joann"]
+  file = names.map(name => "{name}: 2027-01-08, 09:00 to 12:00\n").join("")
+  expect read_roster(file).map(v => v.name) == names
+}
+
+test "a stray = in a phrase is pointed to, and doesn't make it a definition" {
+  expect mistakes_in("Ana: every Friday = all day").starts_with("1 [=] expected a comma")
+}
+
 test "a line needs a name" {
   line = each("every day, all day", "every day, 22:00 to 06:00")
   expect mistakes_in(line) == "1 [every] expected a name and a colon, such as `Ana:`"
@@ -111,6 +121,7 @@ test "a name is defined once, above its uses" {
 test "malformed definitions are refused" {
   expect mistakes_in("fair = 2027-01-08").starts_with("1 [fair] a definition begins like")
   expect mistakes_in("the book fair = 2027-01-08").starts_with("1 [book] expected a name of one")
+  expect mistakes_in("the , = 2027-01-08").starts_with("1 [,] expected a name of one")
   expect mistakes_in("the last = 2027-01-08").starts_with("1 [last] this word counts weekdays")
   expect mistakes_in("the fair = 2027-01-08 2027-01-09")
     .starts_with("1 [2027-01-09] expected a comma")

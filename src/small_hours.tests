@@ -26,6 +26,7 @@ test "time away is checked against the lines above it" {
   friday = "Ana: every Friday, 10pm to 6am\n"
   away = "Ana: away 2027-01-08 from 2am to 3am"
   expect mistakes_in("{friday}{away}") == "2 [2027-01-08 from 2am to 3am] {advice}"
+  expect mistakes_in("{friday}Ana: every Monday, all day\n{away}").ends_with(advice)
   expect mistakes_in("{friday}Ana: every Thursday, 10pm to 6am\n{away}") == ""
 }
 
