@@ -15,13 +15,14 @@
 3. An exclusion takes only the time it covers. The rest of my shift stays, in as few pieces as it can.
 4. My alternate weeks come every 14 days from my starting date, across New Year's too.
 5. My shifts are the same whatever span is asked for.
-6. "The last Tuesday" is the last one, in long, short and leap months.
+6. "The last Tuesday" is the last one, in long, short and leap months, and yearly dates such as the
+   holidays run unbroken across New Year's.
 7. A phrase that's malformed or ambiguous is never guessed at or skipped. I'm shown the spot, and
    no shifts are listed until it's mended.
 
 ## Other rules
-- Names that differ only in case, spacing or invisible characters are one volunteer, shown as first
-  written.
+- Names that differ only in case, invisible characters or the amount of space around their words are
+  one volunteer, shown as first written. "Jo Ann" and "Joann" are two.
 - A name can't contain `:`, `=` or `#`.
 - Volunteers are listed in the order that they first appear, with "no shifts" if the span has none.
 - Each wrong line gets one error, for its first mistake. Columns count characters.

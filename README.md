@@ -117,18 +117,52 @@ An exclusion removes only the time it covers, and its days are calendar days. So
 
 ## What's proved, and what's tested
 
-Once the phrases have been read, these are proved for any volunteer and span:
+The proofs start from std's calendar and its splitting of text into lines, and are about runs that
+don't panic. Indexes and arithmetic that aren't proved safe are checked at run time.
+
+### Proved about shifts
+
+Once the phrases have been read, these hold for any volunteer and span:
 
 - Every minute of the span that was offered, and isn't excluded or away, is in a shift, and no shift
   has a minute that wasn't offered or that's excluded or away.
 - What's left of a day's hours is split only where time was taken out.
-- The span only chooses among shifts, and never changes one.
+- The span only chooses the shifts that have a minute in it, and never changes one.
+- The shifts are in order, and none is there twice.
+- No pattern has a day before its first date or after its last.
 - Alternate weeks are on for the first week and off for the second, and then repeat every 14 days.
 - A month's last Tuesday is the one whose next Tuesday is in another month, and its third has just
   two before it. The same goes for the other weekdays and counts.
-- The list is printed only if reading the file didn't fail.
+- A yearly range, such as December 24 through January 1, has every day from its first date until its
+  last date next comes, across New Year's too, and no other day.
 
-Reading the phrases, refusing wrong ones, the dates of yearly patterns, and the order and layout of
-what's printed are only tested. The tests have examples, garbled phrases, and generated phrases whose
-shifts are compared with a slow model's. Indexes and arithmetic that aren't proved safe are checked at
-run time.
+These stop at the list of shifts. Turning that list into text and printing it is only tested.
+
+### Proved about reading the file
+
+- Every line is looked at. One with anything but spaces before its comment is either read as a
+  phrase, time away or a definition, or is refused.
+- A line is accepted only if no word is left over at its end.
+- The file is rejected if any line is refused, and only then. Then no list is printed, and the exit
+  code is 1.
+- A date that's read among some days, such as one after `starting` or `ending`, becomes the first or
+  last date of one of their patterns. Each exclusion that's read stays in its phrase, and a
+  definition has all the days that it lists.
+- Each phrase or time away that's read goes to the volunteer that its line names, and to nobody
+  else, and no later line removes it.
+- Just those volunteers are passed on to be printed, with the span that was asked for. The exit code
+  is then 0 only if the whole list was written.
+
+These say that what's read isn't lost. They don't say that it's read rightly, or that a right line
+is accepted.
+
+### Only tested
+
+| What | How |
+|-|-|
+| What a phrase means, and the layout of the list | Generated files are run through the command, and the output is compared with a slow model's. They have several volunteers, every form of days, `starting` and `ending`, `and` lists, named days, both clocks and `away` lines. Their dates are all from December 2027 to March 2028, and examples cover other years. |
+| Which lines are refused | Examples of each refusal. Pairs of times on both clocks, and weekly "Friday night" exclusions, are compared with the rules above. |
+| Splitting a line into words | Generated text, of which only the spaces may be lost. |
+| Which names are the same volunteer | Examples, and respelled names in the generated files. |
+| Showing each mistake, with carets at its spot | Examples, and garbled phrases. |
+| The widest span, a large file and a full disk | Scripts that run the built program. |
