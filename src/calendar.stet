@@ -140,9 +140,4 @@ pub proof fn a_season_is_one_unbroken_run(
   require MonthDay { month: date.month, day: date.day }.in_year(date.year) < a_year_on
 
   claim season.includes(date) == (day <= ends.day_number())
-
-  time.date_round_trip_from_day(day)
-  time.epoch_day_is_monotonic(date, begins)
-  time.epoch_day_is_monotonic(ends, date)
-  time.epoch_day_is_monotonic(ends, begins)
 }
