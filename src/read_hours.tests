@@ -51,6 +51,11 @@ test "ambiguous hours are refused" {
   expect refusal("8am to 08:00am").starts_with("[08:00am] this could be no time or 24 hours")
 }
 
+test "a time that may be in the evening is refused beside `noon` or `midnight`" {
+  hours = each("10:30 to midnight", "noon to 10:30")
+  expect refusal(hours).starts_with("[10:30] `10:30` could be morning or evening")
+}
+
 test "malformed hours are refused" {
   expect refusal("13pm to 6am") == "[13pm] with am or pm, hours run from 1 to 12"
   expect refusal("0am to 6am") == "[0am] with am or pm, hours run from 1 to 12"
