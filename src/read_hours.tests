@@ -125,6 +125,26 @@ test "any two times, on either clock, are read as README.md says or refused" {
   }
 }
 
+fn accepted_length(start: Str, end: Str) -> Int? {
+  (from, until) = hours_of("{start} to {end}") catch Mistake(_) { return none }
+  until - from
+}
+
+// Whatever the rules for refusing are, a forgotten am or pm mustn't put me down for more hours than
+// I meant. Only a pair that's all in HH:MM is known to be on the 24-hour clock.
+test "leaving the am or pm off one time never makes the hours longer" {
+  time = "{each(1..=12).zero_pad(2)}:{each("00", "01", "59")}"
+  meant = time + each("am", "pm")
+  for other in spellings().filter(it => not it.text.bytes.all(c => c == ':' or c.is_digit())) {
+    for (read, wanted) in [
+      (accepted_length(time, other.text), accepted_length(meant, other.text)),
+      (accepted_length(other.text, time), accepted_length(other.text, meant)),
+    ] {
+      if (read, wanted) is (some(length), some(most)) { expect length <= most }
+    }
+  }
+}
+
 test "an hour of one digit needs am or pm" {
   time = "{each(0..10)}:30"
   expect refusal("{time} to midnight").starts_with("[{time}] ")
