@@ -105,6 +105,7 @@ An exclusion removes only the time it covers, and its days are calendar days. So
 | This | Could mean |
 |-|-|
 | `10`, `6:30`, `10:30 to 11pm` | Morning or evening. |
+| `10:30 to midnight`, `noon to 10:30` | Morning or evening. Such hours are accepted if they come to 12 or fewer, as `09:00 to noon` does, or say `next day`. |
 | `12am`, `12pm` | Noon or midnight. |
 | `midnight to 6am` | Either end of the day. Write `00:00 to 6am`, on the day that it begins. |
 | `8am to 8am` | No time, or 24 hours. |

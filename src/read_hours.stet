@@ -52,9 +52,11 @@ fn morning_or_evening(word: Word) -> Mistake {
   )
 }
 
-// In "10:30 to 11pm", the pm may be meant for both times.
-fn ClockTime.is_ambiguous_beside(self, other: ClockTime) -> Bool {
-  @clock is :twenty_four_hour and other.clock is :twelve_hour and 1 <= @minute / 60 <= 12
+// In "10:30 to 11pm", the pm may be meant for both times. It may be left unsaid in "10:30 to
+// midnight" too, but not in "10:30 to noon", which it would only make longer.
+fn ClockTime.is_ambiguous_beside(self, other: ClockTime, could_be_shorter: Bool) -> Bool {
+  if @clock is not :twenty_four_hour or not (1 <= @minute / 60 <= 12) { return false }
+  other.clock is :twelve_hour or (other.clock is :named and could_be_shorter)
 }
 
 pub fn read_hours(edit words: Words) -> Hours {
@@ -72,10 +74,13 @@ pub fn read_hours(edit words: Words) -> Hours {
 
   words.demand("to")
   end = read_time(edit words)
-  if start.is_ambiguous_beside(end) { fail morning_or_evening(start.word) }
-  if end.is_ambiguous_beside(start) { fail morning_or_evening(end.word) }
+  says_next_day = words.is_at("next")
+  could_be_shorter =
+    not says_next_day and (end.minute - start.minute).floor_mod(minutes_per_day) > 12 * 60
+  if start.is_ambiguous_beside(end, could_be_shorter) { fail morning_or_evening(start.word) }
+  if end.is_ambiguous_beside(start, could_be_shorter) { fail morning_or_evening(end.word) }
 
-  if words.is_at("next") {
+  if says_next_day {
     words.demand("next day")
     if end.minute > start.minute {
       fail Mistake {

@@ -20,6 +20,7 @@ test "hours within a day" {
   expect hours_of("12:30am to 12:30pm") == (30, 750)
   expect hours_of("noon to midnight") == (720, 1440)
   expect hours_of("00:00 to 6am") == (0, 360)
+  expect hours_of("09:00 to noon") == (540, 720)
   expect hours_of(each("all day", "00:00 to 24:00", "00:00 to 00:00 next day")) == (0, 1440)
 }
 
@@ -35,7 +36,7 @@ test "both clocks agree on every minute" {
     past = (minute % 60).zero_pad(2)
     twelve_hour = "{(minute / 60 + 11) % 12 + 1}:{past}{if minute < 720 { "am" } else { "pm" }}"
     expect hours_of("{twelve_hour} to midnight") == (minute, 1440)
-    expect hours_of("{(minute / 60).zero_pad(2)}:{past} to midnight") == (minute, 1440)
+    expect hours_of("{(minute / 60).zero_pad(2)}:{past} to 24:00") == (minute, 1440)
   }
 }
 
@@ -107,6 +108,11 @@ fn expected_length(start: Spelling, end: Spelling, is_next_day: Bool) -> Int? {
   length = end.minute
     - start.minute
     + if is_next_day or end.minute < start.minute { 1440 } else { 0 }
+  is_in_words = [start, end].any(time => time.text is "noon" | "midnight")
+  if is_in_words and (start.could_take_pm or end.could_take_pm) {
+    if length > 720 and not is_next_day { return none }
+  }
+
   if 1 <= length <= 1440 { length } else { none }
 }
 
