@@ -1,4 +1,4 @@
-import ./helpers { mistakes_in, refusal }
+import ./helpers { mistakes_in, refusal, shifts_in }
 
 test "the small hours of a shift can't be excluded by the day that it begins" {
   exclusion = each(
@@ -30,10 +30,29 @@ test "time away is checked against the lines above it" {
   expect mistakes_in("{friday}Ana: every Thursday, 10pm to 6am\n{away}") == ""
 }
 
-test "time away isn't checked against the lines below it, or another volunteer's" {
-  friday = "every Friday, 10pm to 6am\n"
+test "time away is checked against the lines below it" {
+  file = """
+    Ana: every Monday, all day
+    Ana: away 2027-01-08 from 2am to 3am
+    Ana: every Friday, 10pm to 6am
+    """
+  expect mistakes_in(file) == "2 [2027-01-08 from 2am to 3am] {advice}"
+}
+
+test "time away is accepted if it cuts a shift on a line below it" {
+  file = """
+    Ana: every Friday, 10pm to 6am
+    Ana: away 2027-01-08 from 5am to 9am
+    Ana: every Friday, 7am to noon
+    """
+  expect shifts_in(file, "2027-01-08", "2027-01-08")
+    == ["Fri 2027-01-08 09:00 to 12:00", "Fri 2027-01-08 22:00 to Sat 2027-01-09 06:00"]
+}
+
+test "time away isn't checked against another volunteer's lines" {
+  friday = "Ben: every Friday, 10pm to 6am\n"
   away = "Ana: every Monday, all day\nAna: away 2027-01-08 from 2am to 3am\n"
-  expect mistakes_in(each("{away}Ana: {friday}", "Ben: {friday}{away}")) == ""
+  expect mistakes_in(each("{friday}{away}", "{away}{friday}")) == ""
 }
 
 // Whole hours that begin on a weekday, where Monday is 0.
