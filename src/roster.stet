@@ -4,6 +4,7 @@ import ./calendar { Ordinal }
 import ./read_days { NamedDays, read_definition }
 import ./read_phrase { read_away, read_phrase }
 import ./schedule { Phrase, Slot, Volunteer }
+import ./small_hours { may_mean_next_morning }
 import ./words { Mistake, Spot, Words }
 
 pub data LineMistake { number: Int, line: Text, mistake: Mistake }
@@ -179,6 +180,13 @@ pub fn read_roster(file: [u8]) -> List<Volunteer> {
   claim if succeeds {
     every away: Slot {
       (any volunteer in result { volunteer.away.has(away) }) == (read_away returned away)
+    }
+  }
+
+  // Nobody is left with time away that may mean "Friday night", whichever line their shift is on.
+  claim if succeeds {
+    every volunteer in result {
+      every away in volunteer.away { not may_mean_next_morning(away, volunteer.offers()) }
     }
   }
 

@@ -17,6 +17,8 @@ pub data Phrase { offered: Slot, exclusions: List<Slot> = [] }
 // Time that's `away` is excluded from every phrase.
 pub data Volunteer { name: Text, phrases: List<Phrase> = [], away: List<Slot> = [] }
 
+pub fn Volunteer.offers(self) -> List<Slot> { @phrases.map(phrase => phrase.offered) }
+
 // A day from 0001-01-01 to 9998-12-31. Overnight hours reach past a span's edges, so the calendar's
 // first and last years are kept for them.
 pub type SpanDay = Int where -719_162 <= it <= 2_932_531

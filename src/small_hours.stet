@@ -52,7 +52,7 @@ fn names_small_hours(offered: Slot, exclusion: Slot) -> Bool {
   false
 }
 
-fn may_mean_next_morning(exclusion: Slot, offers: [Slot]) -> Bool {
+pub fn may_mean_next_morning(exclusion: Slot, offers: [Slot]) -> Bool {
   offers.any(offered => names_small_hours(offered, exclusion))
     and not offers.any(offered => may_meet(offered, exclusion))
 }

@@ -1,4 +1,5 @@
 import ./helpers { mistakes_in, refusal, shifts_in }
+import ./roster { Rejected, read_roster }
 
 test "the small hours of a shift can't be excluded by the day that it begins" {
   exclusion = each(
@@ -53,6 +54,35 @@ test "time away isn't checked against another volunteer's lines" {
   friday = "Ben: every Friday, 10pm to 6am\n"
   away = "Ana: every Monday, all day\nAna: away 2027-01-08 from 2am to 3am\n"
   expect mistakes_in(each("{friday}{away}", "{away}{friday}")) == ""
+}
+
+const crew_lines = [
+  "Ana: every Friday, 10pm to 6am",
+  "Ana: every Thursday, 10pm to 6am",
+  "Ana: every Friday, 7am to noon",
+  "Ana: every Saturday, 8pm to 8am",
+  "Ana: away 2027-01-08 from 2am to 3am",
+  "Ana: away every Friday from 5am to 9am",
+  "Ana: away 2027-01-09 from 6am to 7am",
+  "Ben: every Thursday, 10pm to 6am",
+  "Ben: someday",
+]
+
+// Returns the lines that are refused. The first line is there for `away` lines to follow.
+fn refused_lines(picks: [Int]) -> Set<Text> {
+  var lines: List<Text> = ["Ana: every Tuesday, all day"]
+  for pick in picks { lines.push(crew_lines[pick]) }
+  _ = read_roster(lines.join("\n")) catch Rejected(rejected) {
+    expect rejected.mistakes.map(found => found.number).is_sorted()
+    return Set.of(rejected.mistakes.map(found => Text(lines[found.number - 1])))
+  }
+
+  Set()
+}
+
+test "which lines are refused doesn't depend on their order" {
+  picks = [each(0..crew_lines.size), each(0..crew_lines.size), each(0..crew_lines.size)]
+  expect refused_lines(picks) == refused_lines(picks.sorted())
 }
 
 // Whole hours that begin on a weekday, where Monday is 0.
