@@ -29,5 +29,5 @@
 - A weekday, or a count such as `first`, that's repeated in one list is refused as a likely slip.
 - Days can't be given the same name twice, or be named `first` to `fifth` or `last`.
 - The file is UTF-8. A control character other than a tab is refused, even in a comment.
-- An `away` line is checked for the "Friday night" ambiguity only against the lines above it, though
-  it applies to those below too.
+- An `away` line is checked for the "Friday night" ambiguity against all of that volunteer's lines,
+  above it and below.

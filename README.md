@@ -144,6 +144,8 @@ These stop at the list of shifts. Turning that list into text and printing it is
 - Every line is looked at. One with anything but spaces before its comment is either read as a
   phrase, time away or a definition, or is refused.
 - A line is accepted only if no word is left over at its end.
+- Once the file has been read, each `away` line is checked for "Friday night" against all of that
+  volunteer's hours, wherever they're written.
 - The file is rejected if any line is refused, and only then. Then no list is printed, and the exit
   code is 1.
 - A date that's read among some days, such as one after `starting` or `ending`, becomes the first or

@@ -374,6 +374,14 @@ data ModelVolunteer { name: Text, lines: List<Line> = [], away: List<Time> = [] 
 
 // Writes the entries as a file, and gathers what each volunteer said.
 fn crew_of(entries: [Entry]) -> (File, List<ModelVolunteer>) {
+  // Whether time away is refused depends on the offers below it too.
+  var offers = File {}
+  for entry in entries {
+    if entry.statement is :offer(line) {
+      offers = offers.with_phrase(spellings[entry.who][0], Line { ..line, exclusions: [] })
+    }
+  }
+
   var file = File {}, crew = Map<Int, ModelVolunteer>()
   for entry in entries {
     name = spellings[entry.who][entry.spelling]
@@ -391,13 +399,9 @@ fn crew_of(entries: [Entry]) -> (File, List<ModelVolunteer>) {
           continue
         }
 
-        if longer.is_accepted() {
-          file = longer
-          volunteer.away.push(time_off)
-        } else {
-          // It has to be one that takes nothing from the lines above it.
-          for edit line in volunteer.lines { line.exclusions.push(time_off) }
-        }
+        // If it's refused, it stays in the model, since it has to be one that takes nothing.
+        if offers.with_away(name, time_off).is_accepted() { file = longer }
+        volunteer.away.push(time_off)
       }
     }
   }

@@ -28,7 +28,7 @@ fn read_exclusion(edit words: Words, named: NamedDays) -> Slot {
 }
 
 // Reads what follows `away`. It needs its days in full, since "away Friday" may mean just one.
-pub fn read_away(edit words: Words, named: NamedDays, phrases: [Phrase]) -> Slot {
+pub fn read_away(edit words: Words, named: NamedDays) -> Slot {
   // No words are left over, and the time away is just what was read.
   claim if succeeds { words.is_at("") }
   claim if succeeds {
@@ -39,16 +39,10 @@ pub fn read_away(edit words: Words, named: NamedDays, phrases: [Phrase]) -> Slot
     every read_hours returned hours { result.hours == hours }
   }
 
-  claim if succeeds { check_small_hours(result) returned _ }
-
-  first_word = words.peek()
   days = read_days(edit words, named)
   hours = read_hours_of_days(edit words)
   if not words.is_at("") { fail words.peek().unexpected("the end of the line") }
-
-  away = Slot { days, hours }
-  check_small_hours(away, phrases.map(phrase => phrase.offered), words.since(first_word))
-  away
+  Slot { days, hours }
 }
 
 pub fn read_phrase(edit words: Words, named: NamedDays) -> Phrase {

@@ -4,7 +4,7 @@ import ./calendar { Ordinal }
 import ./read_days { NamedDays, read_definition }
 import ./read_phrase { read_away, read_phrase }
 import ./schedule { Phrase, Slot, Volunteer }
-import ./small_hours { may_mean_next_morning }
+import ./small_hours { check_small_hours, may_mean_next_morning }
 import ./words { Mistake, Spot, Words }
 
 pub data LineMistake { number: Int, line: Text, mistake: Mistake }
@@ -12,8 +12,15 @@ pub data LineMistake { number: Int, line: Text, mistake: Mistake }
 // Has the first mistake of each line that has any.
 pub data Rejected { mistakes: List<LineMistake> }
 
+// Time away, with whose it is and where it was written.
+data AwayLine { key: Text, away: Slot, number: Int, line: Text, spot: Spot }
+
 // Volunteers are kept by `volunteer_key`, so that "ana" and "Ana" are one person.
-type Roster { volunteers: Map<Text, Volunteer> = Map(), named_days: NamedDays = Map() }
+type Roster {
+  volunteers: Map<Text, Volunteer> = Map(),
+  named_days: NamedDays = Map(),
+  away_lines: List<AwayLine> = [],
+}
 
 spec fn Roster.has_phrase(self, key: Text, phrase: Phrase) -> Bool {
   @volunteers.get(key) is some(volunteer) and volunteer.phrases.has(phrase)
@@ -21,6 +28,20 @@ spec fn Roster.has_phrase(self, key: Text, phrase: Phrase) -> Bool {
 
 spec fn Roster.has_away(self, key: Text, away: Slot) -> Bool {
   @volunteers.get(key) is some(volunteer) and volunteer.away.has(away)
+}
+
+spec fn Roster.knows_away_lines(self) -> Bool {
+  every key: Text {
+    every away: Slot {
+      if @has_away(key, away) {
+        any written in @away_lines { written.key == key and written.away == away }
+      }
+    }
+  }
+}
+
+fn Roster.offers_of(self, key: Text) -> List<Slot> {
+  (@volunteers.get(key) else panic("time away is only kept for a known name")).offers()
 }
 
 pub const replacement_char: Char = '\u{fffd}'
@@ -87,7 +108,7 @@ fn Roster.add_definition(edit self, line: Str, before_equals: Str) {
 }
 
 // Reads "Ana: ...".
-fn Roster.add_phrase(edit self, line: Str) {
+fn Roster.add_phrase(edit self, line: Str, whole_line: Str, number: Int) {
   // What's read goes to the volunteer who's named and to nobody else, and nobody loses anything.
   spec named = volunteer_key(name_part(line) else "")
   claim every key: Text {
@@ -104,6 +125,8 @@ fn Roster.add_phrase(edit self, line: Str) {
     }
   }
 
+  claim if (old self).knows_away_lines() { @knows_away_lines() }
+
   before_colon = name_part(line) else ""
   key = volunteer_key(before_colon)
   if key.is_empty() {
@@ -118,7 +141,16 @@ fn Roster.add_phrase(edit self, line: Str) {
       message: "no line above gives hours for this name",
     }
 
-    known.away.push(read_away(edit words, @named_days, known.phrases))
+    first_word = words.peek()
+    away = read_away(edit words, @named_days)
+    known.away.push(away)
+    @away_lines.push(AwayLine {
+      key,
+      away,
+      number,
+      line: whole_line,
+      spot: words.since(first_word),
+    })
   } else {
     name = unicode.words(before_colon).join(" ")
     edit volunteer = @volunteers.get_or_insert(key, Volunteer { name })
@@ -129,7 +161,7 @@ fn Roster.add_phrase(edit self, line: Str) {
 // The line has nothing but spaces before any comment.
 spec fn says_nothing(line: Str) -> Bool { line.cut('#').0.chars.all(c => c.is_space()) }
 
-fn Roster.add_line(edit self, whole_line: Str) {
+fn Roster.add_line(edit self, whole_line: Str, number: Int) {
   // No mistake is passed over.
   claim if succeeds { check_characters(whole_line) returned _ }
   claim if succeeds {
@@ -148,8 +180,31 @@ fn Roster.add_line(edit self, whole_line: Str) {
   if line.cut('=') is (before_equals, some(_)) and not before_equals.has(':') {
     @add_definition(line, before_equals)
   } else {
-    @add_phrase(line)
+    @add_phrase(line, whole_line, number)
   }
+}
+
+// Time away applies to the lines below it too, so this has to wait until they've all been read.
+fn Roster.ambiguous_away_lines(self) -> List<LineMistake> {
+  claim result.is_empty() == every written in @away_lines {
+    not may_mean_next_morning(written.away, @offers_of(written.key))
+  }
+
+  var mistakes = List<LineMistake>()
+  for written in @away_lines {
+    check_small_hours(written.away, @offers_of(written.key), written.spot) catch Mistake(mistake) {
+      mistakes.push(LineMistake { number: written.number, line: written.line, mistake })
+    }
+  }
+
+  mistakes
+}
+
+fn in_line_order(take mistakes: List<LineMistake>) -> List<LineMistake> {
+  claim every found in old mistakes { result.has(found) }
+
+  mistakes.sort_by_int(found => found.number)
+  mistakes
 }
 
 // Returns the volunteers in the order that they first appear.
@@ -157,16 +212,24 @@ pub fn read_roster(file: [u8]) -> List<Volunteer> {
   spec lines = file.utf8_lossy().trim_prefix("\u{feff}").lines()
 
   // No line is skipped.
-  claim every line in lines { Roster.add_line(_, line) called }
+  claim every line in lines { Roster.add_line(_, line, _) called }
   claim Roster.add_line.calls.size == lines.size
 
   // The file is rejected if any line is wrong, and only then. Each such line is reported.
-  claim fails == Roster.add_line failed _
+  claim fails
+    == (Roster.add_line failed _
+      or any Roster.ambiguous_away_lines returned found { not found.is_empty() })
   claim if fails Rejected(rejected) {
-    every Roster.add_line(_, line) failed mistake {
+    every Roster.add_line(_, line, _) failed mistake {
       any found in rejected.mistakes {
         found.line == line and found.mistake == mistake and lines.get(found.number - 1) == line
       }
+    }
+  }
+
+  claim if fails Rejected(rejected) {
+    every Roster.ambiguous_away_lines returned ambiguous {
+      every found in ambiguous { rejected.mistakes.has(found) }
     }
   }
 
@@ -193,6 +256,14 @@ pub fn read_roster(file: [u8]) -> List<Volunteer> {
   var roster = Roster {}, mistakes = List<LineMistake>()
   text = file.utf8_lossy()
   for index, line in text.trim_prefix("\u{feff}").lines() {
+    invariant roster.knows_away_lines()
+    invariant mistakes.is_empty() == Roster.add_line never failed
+    invariant every Roster.add_line(_, wrong, _) failed mistake {
+      any found in mistakes {
+        found.line == wrong and found.mistake == mistake and lines.get(found.number - 1) == wrong
+      }
+    }
+
     invariant every phrase: Phrase {
       (any key: Text { roster.has_phrase(key, phrase) }) == (read_phrase returned phrase)
     }
@@ -201,11 +272,14 @@ pub fn read_roster(file: [u8]) -> List<Volunteer> {
       (any key: Text { roster.has_away(key, away) }) == (read_away returned away)
     }
 
-    roster.add_line(line) catch Mistake(mistake) {
+    roster.add_line(line, index + 1) catch Mistake(mistake) {
       mistakes.push(LineMistake { number: index + 1, line, mistake })
     }
   }
 
-  if not mistakes.is_empty() { fail Rejected { mistakes } }
+  spec refused = mistakes
+  mistakes.append(roster.ambiguous_away_lines())
+  prove every found in refused { mistakes.has(found) }
+  if not mistakes.is_empty() { fail Rejected { mistakes: in_line_order(mistakes) } }
   roster.volunteers.values()
 }
