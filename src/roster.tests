@@ -118,6 +118,13 @@ test "a name is defined once, above its uses" {
     == "2 [Fair] this name is already defined"
 }
 
+test "case doesn't matter in the name of some days, whatever its letters" {
+  fair = "the Été = 2027-01-08\n"
+  expect mistakes_in("{fair}the été = 2027-01-09") == "2 [été] this name is already defined"
+  expect shifts_in("{fair}Ana: the été, 9am to noon", "2027-01-01", "2027-01-31")
+    == ["Fri 2027-01-08 09:00 to 12:00"]
+}
+
 test "malformed definitions are refused" {
   expect mistakes_in("fair = 2027-01-08").starts_with("1 [fair] a definition begins like")
   expect mistakes_in("the book fair = 2027-01-08").starts_with("1 [book] expected a name of one")
