@@ -125,6 +125,24 @@ test "case doesn't matter in the name of some days, whatever its letters" {
     == ["Fri 2027-01-08 09:00 to 12:00"]
 }
 
+fn respellings(name: Str) -> List<Text> {
+  [unicode.upper(name), unicode.lower(name), unicode.nfd(name), "{name}\u{200b}", "\u{ad}{name}"]
+}
+
+test "a name means the same days or the same volunteer, however it's typed" {
+  name = each("Fair", "Été", "Noël", "Straßenfest", "Πάσχας", "Пасха", "Tết")
+  respelled = each(respellings(name))
+  definition = "the {name} = 2027-01-08\n"
+  expect mistakes_in("{definition}the {respelled} = 2027-01-09").ends_with("already defined")
+
+  file = """
+    {definition}
+    {name}: 2027-01-08 and 2027-01-09, 9am to noon
+    {respelled}: away the {respelled}
+    """
+  expect shifts_in(file, "2027-01-01", "2027-01-31") == ["Sat 2027-01-09 09:00 to 12:00"]
+}
+
 test "malformed definitions are refused" {
   expect mistakes_in("fair = 2027-01-08").starts_with("1 [fair] a definition begins like")
   expect mistakes_in("the book fair = 2027-01-08").starts_with("1 [book] expected a name of one")
