@@ -22,7 +22,8 @@
 
 ## Other rules
 - Names that differ only in case, invisible characters or the amount of space around their words are
-  one volunteer, shown as first written. "Jo Ann" and "Joann" are two.
+  one volunteer, shown as first written. "Jo Ann" and "Joann" are two. Names of days are compared in
+  the same way.
 - A name can't contain `:`, `=` or `#`.
 - Volunteers are listed in the order that they first appear, with "no shifts" if the span has none.
 - Each wrong line gets one error, for its first mistake. Columns count characters.

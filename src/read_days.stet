@@ -1,9 +1,9 @@
 // Reads days, such as "every Monday and Friday".
 import time { Date, DayNumber }
 import ./calendar { MonthDay, Ordinal, Pattern, Rhythm, Season, Weekday, weekday_of }
-import ./words { Mistake, Word, Words }
+import ./words { Mistake, Word, Words, name_key }
 
-// The days that lines such as "the holidays = ..." have defined, by name in lower case.
+// The days that lines such as "the holidays = ..." have defined, by `name_key`.
 pub type NamedDays = Map<Text, List<Pattern>>
 
 pub fn weekday_named(word: Word) -> Weekday? {
@@ -208,7 +208,7 @@ fn read_monthly_or_named(edit words: Words, named: NamedDays) -> List<Pattern> {
   if Ordinal.from_name(words.peek().text) is not none { return [read_monthly(edit words)] }
 
   word = words.next()
-  named.get(word.text)
+  named.get(name_key(word.text))
     else fail word.unexpected("`first` to `fifth`, `last`, or a name that a line above defines")
 }
 

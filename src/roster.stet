@@ -5,7 +5,7 @@ import ./read_days { NamedDays, read_definition }
 import ./read_phrase { read_away, read_phrase }
 import ./schedule { Phrase, Slot, Volunteer }
 import ./small_hours { check_small_hours, may_mean_next_morning }
-import ./words { Mistake, Spot, Words }
+import ./words { Mistake, Spot, Words, name_key }
 
 pub data LineMistake { number: Int, line: Text, mistake: Mistake }
 
@@ -15,7 +15,7 @@ pub data Rejected { mistakes: List<LineMistake> }
 // Time away, with whose it is and where it was written.
 data AwayLine { key: Text, away: Slot, number: Int, line: Text, spot: Spot }
 
-// Volunteers are kept by `volunteer_key`, so that "ana" and "Ana" are one person.
+// Volunteers are kept by `name_key`, so that "ana" and "Ana" are one person.
 type Roster {
   volunteers: Map<Text, Volunteer> = Map(),
   named_days: NamedDays = Map(),
@@ -65,17 +65,6 @@ fn name_part(line: Str) -> Str? {
   if is_in_time { none } else { before }
 }
 
-// Invisible characters are left out. Otherwise two names that look the same would be two people,
-// and one's time away wouldn't apply to the other.
-fn volunteer_key(name: Str) -> Text {
-  var visible = ""
-  for c in name.chars {
-    if not unicode.is_default_ignorable(c) { visible.push_char(c) }
-  }
-
-  unicode.name_key(unicode.words(visible).join(" "))
-}
-
 fn name_spot(before_colon: Str) -> Spot {
   start = Words(before_colon).peek().spot.start
   Spot { start, end: start + unicode.trim(before_colon).size }
@@ -89,20 +78,21 @@ fn Roster.add_definition(edit self, line: Str, before_equals: Str) {
   }
 
   name = heading.next()
-  if name.text.is_empty() or name.text == "," or not heading.is_at("") {
+  key = name_key(name.text)
+  if key.is_empty() or key == "," or not heading.is_at("") {
     fail name.mistake("expected a name of one word, such as `holidays` or `spring-break`")
   }
 
-  if Ordinal.from_name(name.text) is not none {
+  if Ordinal.from_name(key) is not none {
     fail name.mistake("this word counts weekdays of the month, so it can't be a name")
   }
 
-  if @named_days.has(name.text) { fail name.mistake("this name is already defined") }
+  if @named_days.has(key) { fail name.mistake("this name is already defined") }
 
   var words = Words(line, skipped: "{before_equals}=")
-  @named_days[name.text] = read_definition(edit words, @named_days) catch mistake {
+  @named_days[key] = read_definition(edit words, @named_days) catch mistake {
     // The file is rejected now. This keeps the lines that use the name from being blamed as well.
-    @named_days[name.text] = []
+    @named_days[key] = []
     fail mistake
   }
 }
@@ -110,7 +100,7 @@ fn Roster.add_definition(edit self, line: Str, before_equals: Str) {
 // Reads "Ana: ...".
 fn Roster.add_phrase(edit self, line: Str, whole_line: Str, number: Int) {
   // What's read goes to the volunteer who's named and to nobody else, and nobody loses anything.
-  spec named = volunteer_key(name_part(line) else "")
+  spec named = name_key(name_part(line) else "")
   claim every key: Text {
     every phrase: Phrase {
       @has_phrase(key, phrase)
@@ -128,7 +118,7 @@ fn Roster.add_phrase(edit self, line: Str, whole_line: Str, number: Int) {
   claim if (old self).knows_away_lines() { @knows_away_lines() }
 
   before_colon = name_part(line) else ""
-  key = volunteer_key(before_colon)
+  key = name_key(before_colon)
   if key.is_empty() {
     fail Words(line).peek().mistake("expected a name and a colon, such as `Ana:`")
   }

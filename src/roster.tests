@@ -147,6 +147,7 @@ test "malformed definitions are refused" {
   expect mistakes_in("fair = 2027-01-08").starts_with("1 [fair] a definition begins like")
   expect mistakes_in("the book fair = 2027-01-08").starts_with("1 [book] expected a name of one")
   expect mistakes_in("the , = 2027-01-08").starts_with("1 [,] expected a name of one")
+  expect mistakes_in("the \u{200b} = 2027-01-08").starts_with("1 [\u{200b}] expected a name of one")
   expect mistakes_in("the last = 2027-01-08").starts_with("1 [last] this word counts weekdays")
   expect mistakes_in("the fair = 2027-01-08 2027-01-09")
     .starts_with("1 [2027-01-09] expected a comma")
