@@ -34,6 +34,10 @@ test "a byte-order mark, tabs and CR LF are accepted" {
     == read_roster("Ana: every day, all day")
 }
 
+test "a byte-order mark is accepted where two files were joined" {
+  expect mistakes_in("\u{feff}Ana: every day, all day\n\u{feff}# Night crew\n") == ""
+}
+
 test "an empty file has no volunteers" { expect read_roster("").is_empty() }
 
 test "each line with a mistake is reported" {
