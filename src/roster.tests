@@ -38,6 +38,21 @@ test "a byte-order mark is accepted where two files were joined" {
   expect mistakes_in("\u{feff}Ana: every day, all day\n\u{feff}# Night crew\n") == ""
 }
 
+test "joined files read the same with their byte-order marks as without" {
+  starts = [
+    "",
+    "\n",
+    "# crew\n",
+    "the fair = 2027-01-08\n",
+    "Ben: every day, all day\n",
+    "Ana: away 2027-01-08\n",
+  ]
+  files = ["Ana: every day, all day\n", each(starts), each(starts)]
+  (plain, marked) = (files.join(""), files.map(file => "\u{feff}{file}").join(""))
+  expect mistakes_in(marked) == mistakes_in(plain)
+  if mistakes_in(plain).is_empty() { expect read_roster(marked) == read_roster(plain) }
+}
+
 test "an empty file has no volunteers" { expect read_roster("").is_empty() }
 
 test "each line with a mistake is reported" {
