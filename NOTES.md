@@ -30,5 +30,6 @@
 - A weekday, or a count such as `first`, that's repeated in one list is refused as a likely slip.
 - Days can't be given the same name twice, or be named `first` to `fifth` or `last`.
 - The file is UTF-8. A control character other than a tab is refused, even in a comment.
+- Byte-order marks are ignored wherever they are, so that files can be joined.
 - An `away` line is checked for the "Friday night" ambiguity against all of that volunteer's lines,
   above it and below.

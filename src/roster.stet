@@ -46,6 +46,9 @@ fn Roster.offers_of(self, key: Text) -> List<Slot> {
 
 pub const replacement_char: Char = '\u{fffd}'
 
+// A file may begin with one, so joining files leaves them further in too.
+const byte_order_mark = "\u{feff}"
+
 // This covers comments too, since a stray CR in one would hide the phrase after it.
 fn check_characters(line: Str) {
   for (at, c) in unicode.char_indices(line) {
@@ -199,7 +202,7 @@ fn in_line_order(take mistakes: List<LineMistake>) -> List<LineMistake> {
 
 // Returns the volunteers in the order that they first appear.
 pub fn read_roster(file: [u8]) -> List<Volunteer> {
-  spec lines = file.utf8_lossy().trim_prefix("\u{feff}").lines()
+  spec lines = file.utf8_lossy().replace(byte_order_mark, "").lines()
 
   // No line is skipped.
   claim every line in lines { Roster.add_line(_, line, _) called }
@@ -244,8 +247,8 @@ pub fn read_roster(file: [u8]) -> List<Volunteer> {
   }
 
   var roster = Roster {}, mistakes = List<LineMistake>()
-  text = file.utf8_lossy()
-  for index, line in text.trim_prefix("\u{feff}").lines() {
+  text = file.utf8_lossy().replace(byte_order_mark, "")
+  for index, line in text.lines() {
     invariant roster.knows_away_lines()
     invariant mistakes.is_empty() == Roster.add_line never failed
     invariant every Roster.add_line(_, wrong, _) failed mistake {
