@@ -28,3 +28,13 @@ awk 'BEGIN {
 }' > crew.txt
 "$PROGRAM" crew.txt --from 2027-01-01 --to 2027-12-31 > out
 expect_count "Fridays" $((20000 * (53 - 3 - 2))) "$(grep -c '^  Fri' out)"
+
+# To list all of a file's dates, people ask for the widest span. That mustn't take minutes.
+awk 'BEGIN {
+  for (n = 1; n <= 20000; n++) print "Volunteer " n ": 2027-01-08, 6pm to 9pm"
+}' > crew.txt
+(
+  ulimit -t 20
+  "$PROGRAM" crew.txt --from 0001-01-01 --to 9998-12-31 > out
+)
+expect_count "single dates" 20000 "$(grep -c '^  Fri 2027-01-08' out)"
