@@ -129,6 +129,12 @@ fn Phrase.shifts(self, span: Span) -> List<Interval> {
     result.has(shift) == (shift.overlaps(span.interval()) and @has_shift(shift))
   }
 
+  // No time goes on the days before a line's first date or after its last, however wide the span.
+  claim before Phrase.shifts_on(_, day) {
+    (any pattern in @offered.days { pattern.first <= day })
+      and any pattern in @offered.days { day <= pattern.last }
+  }
+
   var shifts = List<Interval>()
 
   // The night before the span may run into it.
