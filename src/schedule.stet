@@ -135,10 +135,14 @@ fn Phrase.shifts(self, span: Span) -> List<Interval> {
       and any pattern in @offered.days { day <= pattern.last }
   }
 
+  earliest = @offered.days.min_by(pattern => pattern.first) else return []
+  latest = @offered.days.max_by(pattern => pattern.last) else return []
+  if earliest.first > span.last { return [] }
+
   var shifts = List<Interval>()
 
   // The night before the span may run into it.
-  for day in span.first - 1..span.last + 1 {
+  for day in max(span.first - 1, earliest.first)..min(span.last, latest.last) + 1 {
     invariant every minute: Int {
       every earlier in span.first - 1..day {
         if span.covers(minute) and @gives(earlier, minute) { any_covers(shifts, minute) }
