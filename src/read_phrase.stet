@@ -19,6 +19,15 @@ fn read_hours_of_days(edit words: Words) -> Hours {
 
 // Reads "2am to 3am", "Saturday" or "Saturday from 2am to 3am".
 fn read_exclusion(edit words: Words, named: NamedDays) -> Slot {
+  // The exclusion is just what was read.
+  claim if succeeds {
+    every read_excluded_days returned days { result.days == days }
+  }
+
+  claim if succeeds {
+    every read_hours returned hours { result.hours == hours }
+  }
+
   if looks_like_time(words.peek()) {
     return Slot { days: [Pattern { rhythm: :daily }], hours: read_hours(edit words) }
   }
@@ -54,6 +63,25 @@ pub fn read_phrase(edit words: Words, named: NamedDays) -> Phrase {
 
   claim if succeeds {
     every exclusion in result.exclusions { check_small_hours(exclusion) returned _ }
+  }
+
+  // What's offered was read, and whatever else was read is in an exclusion.
+  claim if succeeds {
+    (any read_days returned days { result.offered.days == days })
+      and any read_hours returned hours { result.offered.hours == hours }
+  }
+
+  claim if succeeds {
+    every read_days returned days {
+      result.offered.days == days or any exclusion in result.exclusions { exclusion.days == days }
+    }
+  }
+
+  claim if succeeds {
+    every read_hours returned hours {
+      result.offered.hours == hours
+        or any exclusion in result.exclusions { exclusion.hours == hours }
+    }
   }
 
   days = read_days(edit words, named)
