@@ -8,6 +8,13 @@
 - **Does "the local clock" call for a time zone?** It's taken to mean the clock on the wall. No zone
   is read, so 10pm to 6am is listed as that on the nights when the clocks change, and so is a time
   that the clocks skip or repeat.
+- **Should "Friday night" be noticed by dates, and not just by weekdays?** In
+  `every December 24, 10pm to 6am, except every December 24 from 2am to 3am`, the exclusion is read
+  by its calendar day, so it removes nothing and gets no error.
+- **Should `10:00 to 02:00` be refused?** With both times in HH:MM it's on the 24-hour clock, so it's
+  16 hours, though 10am to 2pm may be meant.
+- **Should more spellings be one volunteer?** `O'Neil` and `O’Neil` are two, and so are Turkish `Işık`
+  and `IŞIK`. Both are listed, and one's time away doesn't apply to the other.
 
 ## What must always hold
 1. Every minute that I offered, and didn't exclude, is in one of my shifts.
@@ -24,12 +31,14 @@
 - Names that differ only in case, invisible characters or the amount of space around their words are
   one volunteer, shown as first written. "Jo Ann" and "Joann" are two. Names of days are compared in
   the same way.
-- A name can't contain `:`, `=` or `#`.
+- A name can't contain `:`, `=` or `#`. If it ends in a digit, a date after it needs a space after
+  the colon, or the two look like a time.
 - Volunteers are listed in the order that they first appear, with "no shifts" if the span has none.
 - Each wrong line gets one error, for its first mistake. Columns count characters.
 - A weekday, or a count such as `first`, that's repeated in one list is refused as a likely slip.
 - Days can't be given the same name twice, or be named `first` to `fifth` or `last`.
-- The file is UTF-8. A control character other than a tab is refused, even in a comment.
+- The file is UTF-8. A control character other than a tab is refused, even in a comment, and so is a
+  mark that changes the direction of text.
 - Byte-order marks are ignored wherever they are, so that files can be joined.
 - An `away` line is checked for the "Friday night" ambiguity against all of that volunteer's lines,
   above it and below.

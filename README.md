@@ -149,23 +149,24 @@ These stop at the list of shifts. Turning that list into text and printing it is
 - The file is rejected if any line is refused, and only then. Then no list is printed, and the exit
   code is 1.
 - A date that's read among some days, such as one after `starting` or `ending`, becomes the first or
-  last date of one of their patterns. Each exclusion that's read stays in its phrase, and a
-  definition has all the days that it lists.
+  last date of one of their patterns.
+- The days, hours and exclusions that are read stay in their phrase, and a definition has all the
+  days that it lists.
 - Each phrase or time away that's read goes to the volunteer that its line names, and to nobody
   else, and no later line removes it.
 - Just those volunteers are passed on to be printed, with the span that was asked for. The exit code
-  is then 0 only if the whole list was written.
+  is then 0 only if the printing reported no failure.
 
-These say that what's read isn't lost. They don't say that it's read rightly, or that a right line
-is accepted.
+They don't say that words are read rightly, that every weekday in a list is kept,
+that the right lines are refused, or that a name such as `the holidays` finds its days.
 
 ### Only tested
 
 | What | How |
 |-|-|
 | What a phrase means, and the layout of the list | Generated files are run through the command, and the output is compared with a slow model's. They have several volunteers, every form of days, `starting` and `ending`, `and` lists, named days, both clocks and `away` lines. Their dates are all from December 2027 to March 2028, and examples cover other years. |
-| Which lines are refused | Examples of each refusal. Pairs of times on both clocks, and weekly "Friday night" exclusions, are compared with the rules above. |
+| Which lines are refused | Examples of each refusal. Pairs of times on both clocks, and weekly "Friday night" exclusions, are compared with the rules above. Leaving off an am or pm never makes hours longer, unless both times are then HH:MM. |
 | Splitting a line into words | Generated text, of which only the spaces may be lost. |
-| Which names are the same volunteer | Examples, and respelled names in the generated files. |
+| Which names are the same volunteer or the same days | Examples, and respelled names. |
 | Showing each mistake, with carets at its spot | Examples, and garbled phrases. |
 | The widest span, a large file and a full disk | Scripts that run the built program. |
