@@ -11,10 +11,10 @@
 - **Should "Friday night" be noticed by dates, and not just by weekdays?** In
   `every December 24, 10pm to 6am, except every December 24 from 2am to 3am`, the exclusion is read
   by its calendar day, so it removes nothing and gets no error.
-- **Should `10:00 to 02:00` be refused?** With both times in HH:MM it's on the 24-hour clock, so it's
-  16 hours, though 10am to 2pm may be meant.
-- **Should more spellings be one volunteer?** `O'Neil` and `O’Neil` are two, and so are Turkish `Işık`
-  and `IŞIK`. Both are listed, and one's time away doesn't apply to the other.
+- **Should `10:00 to 02:00` be refused?** With both times in HH:MM it's on the 24-hour clock, so
+  it's 16 hours, though 10am to 2pm may be meant.
+- **Should more spellings be one volunteer?** `O'Neil` and `O’Neil` are two, and so are Turkish
+  `Işık` and `IŞIK`. Both are listed, and one's time away doesn't apply to the other.
 
 ## What must always hold
 1. Every minute that I offered, and didn't exclude, is in one of my shifts.
