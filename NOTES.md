@@ -1,20 +1,12 @@
 # Notes
 
 ## Open questions
-- **Is a shift that crosses the edge of the span cut there?** The spec doesn't say. It's listed
-  whole, so that it reads the same in every span. Two lists for spans that meet both show it.
-- **Should excluding Friday cancel all of Friday's overnight shift?** The spec says that an
-  exclusion removes only the time it covers, so the hours after midnight stay.
-- **Does "the local clock" call for a time zone?** It's taken to mean the clock on the wall. No zone
-  is read, so 10pm to 6am is listed as that on the nights when the clocks change, and so is a time
-  that the clocks skip or repeat.
-- **Should "Friday night" be noticed by dates, and not just by weekdays?** In
-  `every December 24, 10pm to 6am, except every December 24 from 2am to 3am`, the exclusion is read
-  by its calendar day, so it removes nothing and gets no error.
-- **Should `10:00 to 02:00` be refused?** With both times in HH:MM it's on the 24-hour clock, so
-  it's 16 hours, though 10am to 2pm may be meant.
-- **Should more spellings be one volunteer?** `O'Neil` and `O’Neil` are two, and so are Turkish
-  `Işık` and `IŞIK`. Both are listed, and one's time away doesn't apply to the other.
+- **Should `need2:` or `need-2:` be refused?** Words end at spaces and commas, so the first word
+  there isn't `need`, and the line is a volunteer's, as `Needham`'s is. It may be a slip, though.
+
+The owner has settled six earlier questions, all as built, and README.md gives each under "Limits".
+Shifts are listed whole, exclusions go by calendar days, there's no time zone, "Friday night" is
+noticed by weekdays, `10:00 to 02:00` is 16 hours, and `O'Neil` and `O’Neil` are two volunteers.
 
 ## What must always hold
 1. Every minute that I offered, and didn't exclude, is in one of my shifts.
@@ -26,6 +18,10 @@
    holidays run unbroken across New Year's.
 7. A phrase that's malformed or ambiguous is never guessed at or skipped. I'm shown the spot, and
    no shifts are listed until it's mended.
+8. Every minute of the span that has fewer volunteers than it needs is in exactly one gap, with the
+   right numbers, and no other minute is in any.
+9. I'm counted at a minute, once, exactly when the ordinary list gives me a shift that has it.
+10. What's said of a minute is the same in every span that has it.
 
 ## Other rules
 - Names that differ only in case, invisible characters or the amount of space around their words are
@@ -42,3 +38,10 @@
 - Byte-order marks are ignored wherever they are, so that files can be joined.
 - An `away` line is checked for the "Friday night" ambiguity against all of that volunteer's lines,
   above it and below.
+- `need` and `needs` are recognized as names are compared, so invisible characters don't hide them.
+  A comma ends the word too, so `Need, Sam` is a wrong line.
+- A need's number may have leading zeros. A date after it needs a space after the colon, as it does
+  after a name that ends in a digit.
+- With `--gaps`, a wrong phrase is reported ahead of a missing `need` line, and lost output exits with
+  3 even if there are gaps. A `need` line counts even if it has no time in the span.
+- A reader that closes the pipe, as `head` does, ends the tool quietly with 141, whatever it's printing.

@@ -116,6 +116,21 @@ An exclusion removes only the time it covers, and its days are calendar days. So
 | `1/8/2027` | January or August. |
 | `except Friday from 2am to 3am`, on Friday's overnight shift | Friday morning, or "Friday night". This is noticed when the weekdays alone show that the exclusion misses the shift. Otherwise the calendar day is used. |
 
+## Limits
+
+- The list doesn't cut a shift at the span's edge, so the lists for two spans that meet both show a
+  shift that crosses between them.
+- Exclusions go by calendar days. Excluding Friday leaves the hours after midnight of Friday's
+  overnight shift.
+- There's no time zone. 10pm to 6am is eight hours even on a night when the clocks change, and a time
+  that they skip or repeat is treated like any other.
+- "Friday night" is noticed by weekdays, and not by dates. In
+  `every December 24, 10pm to 6am, except every December 24 from 2am to 3am`, the exclusion removes
+  nothing and gets no error.
+- `10:00 to 02:00` is on the 24-hour clock, so it's 16 hours. For four, write `10am to 2pm`.
+- `O'Neil` and `O’Neil` are two volunteers, and so are Turkish `Işık` and `IŞIK`. One's time away
+  doesn't apply to the other.
+
 ## What's proved, and what's tested
 
 The proofs start from std's calendar and its splitting of text into lines, and are about runs that
