@@ -55,12 +55,13 @@ if the list couldn't be written.
 ## The notation
 
 Case doesn't matter, and `#` begins a comment. Weekdays and months can be cut to three letters.
-There are three kinds of line:
+There are four kinds of line:
 
 | Line | Meaning |
 |-|-|
 | `NAME: DAYS, HOURS` | A shift begins on each of the days. Any number of `, except EXCLUSION` may follow, and they apply to this line alone. |
 | `NAME: away DAYS` or `NAME: away DAYS from HOURS` | An exclusion from all of that volunteer's lines. A line above has to give them hours, which catches a misspelled name. |
+| `need NUMBER: DAYS, HOURS` | Asks for that many volunteers, as "Needs" explains below. |
 | `the WORD = DAYS, DAYS, ...` | Names some days, for the lines below. |
 
 ### Days
@@ -99,6 +100,16 @@ An exclusion removes only the time it covers, and its days are calendar days. So
 - `except Friday` leaves midnight to 6am on Saturday.
 - `except Saturday from 2am to 3am` leaves two shifts.
 - `except 2027-01-08 from 10pm to 6am` removes that whole night.
+
+### Needs
+
+`need 2: every Friday, 6pm to 8am` asks for two volunteers, and may stand anywhere in the file. After
+the colon it's read as a volunteer's hours are, with named days and `except`, but never `away`. Where
+needs overlap, the largest applies, and they aren't added. Elsewhere the need is 0. The list of shifts
+leaves needs out.
+
+The number is in digits, from 1 to 999. Any other name whose first word is `need` or `needs` is a
+wrong line, so that a slip such as `need two:` doesn't become a volunteer. `Needham` is still a name.
 
 ### What's refused as ambiguous
 

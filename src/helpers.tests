@@ -25,7 +25,7 @@ pub fn day_of(date: Str) -> Int { (Date.parse(date) else panic("not a date")).da
 
 // Lists the shifts of a file's first volunteer, as they're printed.
 pub fn shifts_in(file: Str, first: Str, last: Str) -> List<Text> {
-  volunteer = read_roster(file).first() else return []
+  volunteer = read_roster(file).volunteers.first() else return []
   volunteer.shifts(Span { first: day_of(first), last: day_of(last) })
     .map(shift => shift_text(shift))
 }

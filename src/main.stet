@@ -48,7 +48,7 @@ fn main() -> u8 {
 
   // What's listed is the whole roster, over the span that was asked for.
   claim before print_shifts(volunteers, _) {
-    any roster.read_roster returned found { volunteers == found }
+    any roster.read_roster returned found { volunteers == found.volunteers }
   }
 
   claim before print_shifts(_, span) {
@@ -66,7 +66,7 @@ fn main() -> u8 {
     return io.report(exit_unreadable, "shifts: {e}")
   }
 
-  volunteers = roster.read_roster(file) catch rejected {
+  schedule = roster.read_roster(file) catch rejected {
     for found in rejected.mistakes {
       io.print_error(report.mistake_text(options.file.text(), found))
     }
@@ -75,7 +75,7 @@ fn main() -> u8 {
   }
 
   span = Span { first: options.first.day_number(), last: options.last.day_number() }
-  print_shifts(volunteers, span) catch e {
+  print_shifts(schedule.volunteers, span) catch e {
     return io.report(exit_output_lost, "shifts: the list is incomplete: {e}")
   }
 

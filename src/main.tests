@@ -30,6 +30,28 @@ test "each volunteer's shifts are listed" with scenarios {
   })
 }
 
+const weekday_crew = """
+  need 1: every Monday through Friday, 9am to 5pm, except noon to 1pm, except Wednesday
+  Needham: every Monday through Friday, 9am to noon
+  Eve: every day, 1pm to 5pm, except Wednesday
+  """
+
+test "the list leaves needs out" with scenarios {
+  with_file(weekday_crew, () => {
+    expect run_command("crew.txt --from 2027-01-06 --to 2027-01-07") == CommandResult {
+      stdout: """
+        Needham
+          Wed 2027-01-06 09:00 to 12:00
+          Thu 2027-01-07 09:00 to 12:00
+
+        Eve
+          Thu 2027-01-07 13:00 to 17:00
+
+        """,
+    }
+  })
+}
+
 test "a mistake is pointed to, and nobody's shifts are listed" with scenarios {
   crew = "Ana: every day, all day\n美咲:\tevery Friday, 10 to 6am\nCy: every Friday"
   with_file(crew, () => {

@@ -8,11 +8,12 @@ const sample = """
   Zoë : the first and last Monday of each month ending 2028-01-01 , 08:00 to 08:00 next day
   Zoë : every day , all day , except noon to midnight , except Sat and Sun from 2am to 3am
   Zoë : away 2027-01-09 through 2027-01-11 from 9am to noon # exams
+  need 2 : every Fri , 6pm to 8am , except the fair
   """
 
 // Lays out the file's shifts or mistakes, and returns whether it was accepted.
 fn lays_out(file: Str) -> Bool {
-  volunteers = read_roster(file) catch Rejected(rejected) {
+  schedule = read_roster(file) catch Rejected(rejected) {
     for found in rejected.mistakes {
       shown = mistake_text("crew.txt", found)
       expect shown.lines().size == 3 and shown.ends_with("^")
@@ -23,7 +24,7 @@ fn lays_out(file: Str) -> Bool {
   }
 
   span = Span { first: day_of("2027-01-01"), last: day_of("2027-01-12") }
-  for volunteer in volunteers {
+  for volunteer in schedule.volunteers {
     for shift in volunteer.shifts(span) { expect shift_text(shift).contains(" to ") }
   }
 

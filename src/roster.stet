@@ -2,8 +2,9 @@
 import unicode
 import ./calendar { Ordinal }
 import ./read_days { NamedDays, read_definition }
+import ./read_need { is_meant_as_need, read_need }
 import ./read_phrase { read_away, read_phrase }
-import ./schedule { Phrase, Slot, Volunteer }
+import ./schedule { Need, Phrase, Schedule, Slot, Volunteer }
 import ./small_hours { check_small_hours, may_mean_next_morning }
 import ./words { Mistake, Spot, Words, name_key }
 
@@ -18,6 +19,7 @@ data AwayLine { key: Text, away: Slot, number: Int, line: Text, spot: Spot }
 // Volunteers are kept by `name_key`, so that "ana" and "Ana" are one person.
 type Roster {
   volunteers: Map<Text, Volunteer> = Map(),
+  needs: List<Need> = [],
   named_days: NamedDays = Map(),
   away_lines: List<AwayLine> = [],
 }
@@ -100,6 +102,19 @@ fn Roster.add_definition(edit self, line: Str, before_equals: Str) {
   }
 }
 
+// Reads "need 2: ...".
+fn Roster.add_need(edit self, line: Str, before_colon: Str) {
+  var words = Words(line, skipped: "{before_colon}:")
+  @needs.push(read_need(before_colon, name_spot(before_colon), edit words, @named_days))
+}
+
+// A need has a phrase too, so claims use this name for the phrases that are volunteers'.
+fn read_offer(edit words: Words, named: NamedDays) -> Phrase {
+  claim if succeeds { read_phrase returned result }
+
+  read_phrase(edit words, named)
+}
+
 // Reads "Ana: ...".
 fn Roster.add_phrase(edit self, line: Str, whole_line: Str, number: Int) {
   // What's read goes to the volunteer who's named and to nobody else, and nobody loses anything.
@@ -107,7 +122,7 @@ fn Roster.add_phrase(edit self, line: Str, whole_line: Str, number: Int) {
   claim every key: Text {
     every phrase: Phrase {
       @has_phrase(key, phrase)
-        == ((old self).has_phrase(key, phrase) or (key == named and read_phrase returned phrase))
+        == ((old self).has_phrase(key, phrase) or (key == named and read_offer returned phrase))
     }
   }
 
@@ -147,7 +162,7 @@ fn Roster.add_phrase(edit self, line: Str, whole_line: Str, number: Int) {
   } else {
     name = unicode.words(before_colon).join(" ")
     edit volunteer = @volunteers.get_or_insert(key, Volunteer { name })
-    volunteer.phrases.push(read_phrase(edit words, @named_days))
+    volunteer.phrases.push(read_offer(edit words, @named_days))
   }
 }
 
@@ -161,9 +176,14 @@ fn Roster.add_line(edit self, whole_line: Str, number: Int) {
     read_definition never failed and read_phrase never failed and read_away never failed
   }
 
+  claim if succeeds { read_need never failed }
+
   // Nor is any line that has words.
   claim if succeeds and not says_nothing(whole_line) {
-    read_definition returned _ or read_phrase returned _ or read_away returned _
+    read_definition returned _
+      or read_offer returned _
+      or read_away returned _
+      or read_need returned _
   }
 
   check_characters(whole_line)
@@ -172,6 +192,8 @@ fn Roster.add_line(edit self, whole_line: Str, number: Int) {
 
   if line.cut('=') is (before_equals, some(_)) and not before_equals.has(':') {
     @add_definition(line, before_equals)
+  } else if name_part(line) is some(before_colon) and is_meant_as_need(before_colon) {
+    @add_need(line, before_colon)
   } else {
     @add_phrase(line, whole_line, number)
   }
@@ -200,8 +222,7 @@ fn in_line_order(take mistakes: List<LineMistake>) -> List<LineMistake> {
   mistakes
 }
 
-// Returns the volunteers in the order that they first appear.
-pub fn read_roster(file: [u8]) -> List<Volunteer> {
+pub fn read_roster(file: [u8]) -> Schedule {
   spec lines = file.utf8_lossy().replace(byte_order_mark, "").lines()
 
   // No line is skipped.
@@ -229,19 +250,25 @@ pub fn read_roster(file: [u8]) -> List<Volunteer> {
   // The volunteers have all the phrases and time away that were read, and no others.
   claim if succeeds {
     every phrase: Phrase {
-      (any volunteer in result { volunteer.phrases.has(phrase) }) == (read_phrase returned phrase)
+      (any volunteer in result.volunteers { volunteer.phrases.has(phrase) })
+        == (read_offer returned phrase)
     }
   }
 
   claim if succeeds {
     every away: Slot {
-      (any volunteer in result { volunteer.away.has(away) }) == (read_away returned away)
+      (any volunteer in result.volunteers { volunteer.away.has(away) }) == (read_away returned away)
     }
+  }
+
+  // Every need that was read is kept, and there are no others.
+  claim if succeeds {
+    every need: Need { result.needs.has(need) == (read_need returned need) }
   }
 
   // Nobody is left with time away that may mean "Friday night", whichever line their shift is on.
   claim if succeeds {
-    every volunteer in result {
+    every volunteer in result.volunteers {
       every away in volunteer.away { not may_mean_next_morning(away, volunteer.offers()) }
     }
   }
@@ -258,12 +285,14 @@ pub fn read_roster(file: [u8]) -> List<Volunteer> {
     }
 
     invariant every phrase: Phrase {
-      (any key: Text { roster.has_phrase(key, phrase) }) == (read_phrase returned phrase)
+      (any key: Text { roster.has_phrase(key, phrase) }) == (read_offer returned phrase)
     }
 
     invariant every away: Slot {
       (any key: Text { roster.has_away(key, away) }) == (read_away returned away)
     }
+
+    invariant every need: Need { roster.needs.has(need) == (read_need returned need) }
 
     roster.add_line(line, index + 1) catch Mistake(mistake) {
       mistakes.push(LineMistake { number: index + 1, line, mistake })
@@ -274,5 +303,5 @@ pub fn read_roster(file: [u8]) -> List<Volunteer> {
   mistakes.append(roster.ambiguous_away_lines())
   prove every found in refused { mistakes.has(found) }
   if not mistakes.is_empty() { fail Rejected { mistakes: in_line_order(mistakes) } }
-  roster.volunteers.values()
+  Schedule { volunteers: roster.volunteers.values(), needs: roster.needs }
 }

@@ -1,14 +1,14 @@
 import ./helpers { mistakes_in, shifts_in }
 
 test "a volunteer's lines are gathered, whatever the name's case and spacing" {
-  volunteers = read_roster("""
+  schedule = read_roster("""
     # The night crew
 
     Zoë  Park: every Friday, 10pm to 6am  # since May
     Ben: every day, noon to 1pm
       ZOË PARK : every Sunday, all day
     """)
-  expect volunteers.map(v => "{v.name} {v.phrases.size}") == ["Zoë Park 2", "Ben 1"]
+  expect schedule.volunteers.map(v => "{v.name} {v.phrases.size}") == ["Zoë Park 2", "Ben 1"]
 }
 
 // Joining two files can leave a byte-order mark before a name, and pasting can leave the others.
@@ -19,12 +19,13 @@ test "an invisible character in a name doesn't keep time away from that line" {
     {name}: every day, 1pm to 2pm
     Ana Lee: away 2027-01-05
     """
-  expect read_roster(file).map(v => "{v.name} {v.phrases.size} {v.away.size}") == ["Ana Lee 2 1"]
+  expect read_roster(file).volunteers.map(v => "{v.name} {v.phrases.size} {v.away.size}")
+    == ["Ana Lee 2 1"]
 }
 
 test "a name is shown with its joiners, but can't be made of them alone" {
   name = "علی\u{200c}رضا"
-  expect read_roster("{name}: every day, all day").map(v => v.name) == [name]
+  expect read_roster("{name}: every day, all day").volunteers.map(v => v.name) == [name]
   expect mistakes_in("\u{200b} \u{200c}: every day, all day")
     == "1 [\u{200b}] expected a name and a colon, such as `Ana:`"
 }
@@ -53,7 +54,7 @@ test "joined files read the same with their byte-order marks as without" {
   if mistakes_in(plain).is_empty() { expect read_roster(marked) == read_roster(plain) }
 }
 
-test "an empty file has no volunteers" { expect read_roster("").is_empty() }
+test "an empty file has no volunteers" { expect read_roster("").volunteers.is_empty() }
 
 test "each line with a mistake is reported" {
   expect mistakes_in("Ana: every Fryday, all day\nBen: every day, all day\n\nCy:") == """
@@ -67,6 +68,8 @@ test "one wrong line of any kind, in any place, rejects the file" {
     ("Ben: every Friday, 10 to 6am", "10"),
     ("Ben: away someday", "someday"),
     ("the gala = someday", "someday"),
+    ("need 2: someday", "someday"),
+    ("need two: every day, all day", "need two"),
     ("someday", "someday"),
     (", # Ben", ","),
     ("# \u{7}", "\u{7}"),
@@ -90,7 +93,7 @@ test "one wrong line of any kind, in any place, rejects the file" {
 test "a name may end in a digit, and is one person only if its words are the same" {
   names: List<Text> = ["Ana 2", "Ana", "Jo Ann", "Joann"]
   file = names.map(name => "{name}: 2027-01-08, 09:00 to 12:00\n").join("")
-  expect read_roster(file).map(v => v.name) == names
+  expect read_roster(file).volunteers.map(v => v.name) == names
 }
 
 test "a stray = in a phrase is pointed to, and doesn't make it a definition" {

@@ -1,4 +1,4 @@
-// What volunteers offer, and the dated shifts that it comes to.
+// What volunteers offer and what's needed, and the dated shifts that it comes to.
 import time { DayNumber }
 import ./calendar { Pattern }
 import ./intervals { Interval, any_covers, are_apart, are_in_order, minutes_per_day, subtract_all }
@@ -18,6 +18,14 @@ pub data Phrase { offered: Slot, exclusions: List<Slot> = [] }
 pub data Volunteer { name: Text, phrases: List<Phrase> = [], away: List<Slot> = [] }
 
 pub fn Volunteer.offers(self) -> List<Slot> { @phrases.map(phrase => phrase.offered) }
+
+pub type NeedCount = Int where 1 <= it <= 999
+
+// Asks for `count` volunteers at the times that the phrase gives.
+pub data Need { count: NeedCount, phrase: Phrase }
+
+// All that a file says. The volunteers are in the order that they first appear.
+pub data Schedule { volunteers: List<Volunteer>, needs: List<Need> }
 
 // A day from 0001-01-01 to 9998-12-31. Overnight hours reach past a span's edges, so the calendar's
 // first and last years are kept for them.
