@@ -72,3 +72,30 @@ pub fn subtract_all(take pieces: List<Interval>, cuts: [Interval]) -> List<Inter
 
   pieces
 }
+
+// Returns the same time in as few pieces as it can be.
+pub fn joined(intervals: [Interval]) -> List<Interval> {
+  claim every minute: Int { any_covers(result, minute) == any_covers(intervals, minute) }
+  claim are_apart(result)
+
+  var pieces = List<Interval>()
+  by_start = intervals.sorted()
+  for at, interval in by_start {
+    invariant are_apart(pieces)
+    invariant every minute: Int {
+      any_covers(pieces, minute) == any_covers(by_start[..at], minute)
+    }
+
+    invariant every piece in pieces {
+      every later in by_start[at..] { piece.start <= later.start }
+    }
+
+    if pieces.last() is some(last) and interval.start <= last.end {
+      pieces[pieces.size - 1] = Interval { start: last.start, end: max(last.end, interval.end) }
+    } else {
+      pieces.push(interval)
+    }
+  }
+
+  pieces
+}

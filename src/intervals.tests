@@ -13,3 +13,9 @@ test "a cut that only touches a piece leaves it alone" {
   expect not cut.overlaps(between(10, 20))
   expect subtract([between(10, 20)], cut) == [between(10, 20)]
 }
+
+test "intervals that overlap or touch are joined, in any order" {
+  expect joined([between(31, 40), between(20, 30), between(12, 14), between(10, 20)])
+    == [between(10, 30), between(31, 40)]
+  expect joined([]).is_empty()
+}
