@@ -52,6 +52,33 @@ $ echo 'Ana: every Friday, 10 to 6am' | tmp/main - --from 2027-01-04 --to 2027-0
 It exits with 1 for a wrong phrase, 2 for a wrong command line or a file that can't be read, and 3
 if the list couldn't be written.
 
+## Who's on: `--cover`
+
+`--cover` prints, instead of the list, all the time in the span when anyone is needed or on a shift.
+Given examples/friday.txt,
+
+```text
+need 2: every Friday, 6pm to 8am
+Ana: every Friday, 10pm to 6am
+Ben: every Friday, 5pm to 2am
+```
+
+it prints:
+
+```console
+$ tmp/main examples/friday.txt --from 2027-01-08 --to 2027-01-09 --cover
+Fri 2027-01-08 17:00 to 18:00  need 0, have 1: Ben
+Fri 2027-01-08 18:00 to 22:00  need 2, have 1, short 1: Ben
+Fri 2027-01-08 22:00 to Sat 2027-01-09 02:00  need 2, have 2: Ana; Ben
+Sat 2027-01-09 02:00 to 06:00  need 2, have 1, short 1: Ana
+Sat 2027-01-09 06:00 to 08:00  need 2, have 0, short 2
+```
+
+A line lasts until the need or the people change, even for days. Names are shown and ordered as in the
+list, and a volunteer whose shifts overlap counts once. Unlike shifts, lines are cut at the span's
+edges, and shifts and needs that began before the span count within it. With nothing to show, it
+prints `nothing needed or offered`. Being short doesn't change the exit code.
+
 ## The notation
 
 Case doesn't matter, and `#` begins a comment. Weekdays and months can be cut to three letters.

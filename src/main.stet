@@ -1,10 +1,11 @@
-// shifts FILE --from DATE --to DATE
+// shifts FILE --from DATE --to DATE [--cover]
 import cli
 import io
 import time { Date }
+import ./cover { Cover }
 import ./report
 import ./roster
-import ./schedule { Span, SpanDay, Volunteer }
+import ./schedule { Schedule, Span, SpanDay, Volunteer }
 
 const exit_bad_phrase: u8 = 1
 const exit_unreadable: u8 = 2
@@ -21,10 +22,13 @@ type SpanDate = Date where 1 <= it.year <= 9998, "must be in the years 0001 to 9
 // Ben: the last Tuesday of each month, 6pm to 9pm, except 7pm to 7:30pm
 //
 // Ben: away 2027-02-01 through 2027-02-28
+//
+// need 2: every Friday, 6pm to 8am
 data Options {
   file: cli.FileOrDash,  // the phrases, or - for standard input
   first: SpanDate,       // the first day to list, as YYYY-MM-DD
   last: SpanDate,        // the last day to list
+  cover: Bool,           // instead of the list, show who's on and how many are needed
 } where first <= last, "--to is before --from"
 
 Options is cli.Cli { file as "FILE", first as "--from DATE", last as "--to DATE" }
@@ -41,10 +45,29 @@ fn print_shifts(volunteers: [Volunteer], span: Span) {
   )
 }
 
+fn print_cover(schedule: Schedule, span: Span) {
+  io.with_stdout(add => {
+    var has_shown_any = false
+    for stretch in Cover(schedule, span) {
+      if stretch.need == 0 and stretch.people.is_empty() { continue }
+      add(report.stretch_text(stretch, schedule.volunteers))
+      add("\n")
+      has_shown_any = true
+    }
+
+    if not has_shown_any { add("nothing needed or offered\n") }
+  })
+}
+
+spec fn Options.asks_for(self, span: Span) -> Bool {
+  span.first == @first.day_number() and span.last == @last.day_number()
+}
+
 fn main() -> u8 {
   // Nothing is listed unless the whole file was understood.
   claim before print_shifts(_, _) { roster.read_roster returned _ }
-  claim never uses Stdout except [print_shifts, cli.read, cli.report]
+  claim before print_cover(_, _) { roster.read_roster returned _ }
+  claim never uses Stdout except [print_shifts, print_cover, cli.read, cli.report]
 
   // What's listed is the whole roster, over the span that was asked for.
   claim before print_shifts(volunteers, _) {
@@ -52,14 +75,19 @@ fn main() -> u8 {
   }
 
   claim before print_shifts(_, span) {
-    any cli.read<Options> returned options {
-      span.first == options.first.day_number() and span.last == options.last.day_number()
-    }
+    any cli.read<Options> returned options { options.asks_for(span) and not options.cover }
+  }
+
+  claim before print_cover(schedule, span) {
+    roster.read_roster returned schedule
+      and any cli.read<Options> returned options { options.asks_for(span) and options.cover }
   }
 
   // A rejected file, or a list that's cut short, never passes for success.
   claim if roster.read_roster failed _ { result == 1 }
-  claim if roster.read_roster returned _ { (result == 0) == (print_shifts returned _) }
+  claim if roster.read_roster returned _ {
+    (result == 0) == (print_shifts returned _ or print_cover returned _)
+  }
 
   options = cli.read<Options>("shifts") catch e { return cli.report(e) }
   file = io.reader_or_stdin(options.file.path()).read_all() catch e {
@@ -75,7 +103,13 @@ fn main() -> u8 {
   }
 
   span = Span { first: options.first.day_number(), last: options.last.day_number() }
-  print_shifts(schedule.volunteers, span) catch e {
+  {
+    if options.cover {
+      print_cover(schedule, span)
+    } else {
+      print_shifts(schedule.volunteers, span)
+    }
+  } catch e {
     return io.report(exit_output_lost, "shifts: the list is incomplete: {e}")
   }
 

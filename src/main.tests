@@ -70,6 +70,14 @@ test "a mistake is pointed to, and nobody's shifts are listed" with scenarios {
   })
 }
 
+test "a wrong phrase prints nothing, whatever was asked for" with scenarios {
+  with_file("Ana: every Friday, 10pm to 6am\nneed two: every Friday, 6pm to 8am\n", () => {
+    ended = run_command("crew.txt {one_week} --cover")
+    expect ended.exit_code == 1 and ended.stdout.is_empty()
+    expect ended.stderr.starts_with("crew.txt:2:1: ")
+  })
+}
+
 test "every wrong line is shown, however many there are" with scenarios {
   with_file("Ana: every day, all day\nBen: someday\n".repeat(200), () => {
     ended = run_command("crew.txt {one_week}")

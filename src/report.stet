@@ -1,9 +1,11 @@
-// How shifts and mistakes are laid out.
+// How shifts, cover and mistakes are laid out.
 import time { Date }
 import unicode
 import ./calendar { weekday_of }
+import ./cover { Stretch }
 import ./intervals { Interval, minutes_per_day }
 import ./roster { LineMistake, replacement_char }
+import ./schedule { Volunteer }
 
 fn day_text(day: Int) -> Text { "{weekday_of(day).short_name} {Date.from_day_number(day)}" }
 
@@ -17,6 +19,21 @@ pub fn shift_text(shift: Interval) -> Text {
   end = clock_text(shift.end - last_day * minutes_per_day)
   if first_day == last_day { return "{day_text(first_day)} {start} to {end}" }
   "{day_text(first_day)} {start} to {day_text(last_day)} {end}"
+}
+
+fn counts_text(when: Interval, need: Int, have: Int) -> Text {
+  short = if have < need { ", short {need - have}" } else { "" }
+  "{shift_text(when)}  need {need}, have {have}{short}"
+}
+
+pub fn stretch_text(stretch: Stretch, volunteers: [Volunteer]) -> Text {
+  var text = counts_text(stretch.when, stretch.need, stretch.people.size)
+  for index, who in stretch.people {
+    text.add(if index == 0 { ": " } else { "; " })
+    text.add(volunteers[who].name)
+  }
+
+  text
 }
 
 // Replaces the characters that a terminal would act on, so that carets line up below the text.

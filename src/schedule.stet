@@ -37,7 +37,7 @@ type SpanOrEve = Int where -719_163 <= it <= 2_932_531
 // The days to list, including both ends.
 pub data Span { first: SpanDay, last: SpanDay } where first <= last
 
-spec fn Span.covers(self, minute: Int) -> Bool {
+pub spec fn Span.covers(self, minute: Int) -> Bool {
   @first * minutes_per_day <= minute < (@last + 1) * minutes_per_day
 }
 
@@ -53,7 +53,7 @@ spec fn any_slot_covers(slots: [Slot], minute: Int) -> Bool {
   any slot in slots { slot.covers(minute) }
 }
 
-spec fn Phrase.covers(self, minute: Int) -> Bool {
+pub spec fn Phrase.covers(self, minute: Int) -> Bool {
   @offered.covers(minute) and not any_slot_covers(@exclusions, minute)
 }
 
@@ -68,11 +68,11 @@ spec fn Phrase.has_shift(self, shift: Interval) -> Bool {
   any day: SpanOrEve { @shifts_on(day).has(shift) }
 }
 
-spec fn Volunteer.is_available(self, minute: Int) -> Bool {
+pub spec fn Volunteer.is_available(self, minute: Int) -> Bool {
   not any_slot_covers(@away, minute) and any phrase in @phrases { phrase.covers(minute) }
 }
 
-fn Span.interval(self) -> Interval {
+pub fn Span.interval(self) -> Interval {
   claim every minute: Int { result.covers(minute) == @covers(minute) }
 
   Interval { start: @first * minutes_per_day, end: (@last + 1) * minutes_per_day }
@@ -124,7 +124,7 @@ fn Phrase.shifts_on(self, day: SpanOrEve) -> List<Interval> {
   pieces
 }
 
-fn Phrase.shifts(self, span: Span) -> List<Interval> {
+pub fn Phrase.shifts(self, span: Span) -> List<Interval> {
   claim every minute: Int {
     if span.covers(minute) and @covers(minute) { any_covers(result, minute) }
   }
