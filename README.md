@@ -1,6 +1,7 @@
 # shifts
 
-Reads a file of volunteers' availability phrases, and lists each volunteer's dated shifts.
+Reads a file of volunteers' availability phrases, and lists each volunteer's dated shifts. It can
+also show who's on, and which hours are short of volunteers.
 
 `stet build` writes the program to tmp/main. Given examples/shelter.txt,
 
@@ -49,8 +50,12 @@ $ echo 'Ana: every Friday, 10 to 6am' | tmp/main - --from 2027-01-04 --to 2027-0
                      ^^
 ```
 
-It exits with 1 for a wrong phrase, 2 for a wrong command line or a file that can't be read, and 3
-if the list couldn't be written.
+| Exit code | When |
+|-|-|
+| 1 | A phrase is wrong. Nothing but the mistakes is printed, with any option. |
+| 2 | The command line is wrong, the file can't be read, or `--gaps` finds no `need` line. |
+| 3 | The output couldn't be written. |
+| 4 | `--gaps` found time that's short. |
 
 ## Who's on: `--cover`
 
@@ -78,6 +83,25 @@ A line lasts until the need or the people change, even for days. Names are shown
 list, and a volunteer whose shifts overlap counts once. Unlike shifts, lines are cut at the span's
 edges, and shifts and needs that began before the span count within it. With nothing to show, it
 prints `nothing needed or offered`. Being short doesn't change the exit code.
+
+## What's short: `--gaps`
+
+`--gaps` prints just the time that has too few volunteers, without names:
+
+```console
+$ tmp/main examples/friday.txt --from 2027-01-08 --to 2027-01-09 --gaps
+Fri 2027-01-08 18:00 to 22:00  need 2, have 1, short 1
+Sat 2027-01-09 02:00 to 06:00  need 2, have 1, short 1
+Sat 2027-01-09 06:00 to 08:00  need 2, have 0, short 2
+volunteer time short: 12h 00m
+```
+
+A line lasts until `need` or `have` changes, so a handover doesn't split it. The total adds up each
+gap's length on the wall clock times the number short. It then exits with 4, so that a script can
+raise the alarm. If nothing is short, it prints only `no gaps` and exits with 0.
+
+That would mislead if the file had no `need` line, so then it prints nothing, says so on standard
+error and exits with 2. Giving both `--cover` and `--gaps` is a wrong command line.
 
 ## The notation
 

@@ -72,7 +72,7 @@ test "a mistake is pointed to, and nobody's shifts are listed" with scenarios {
 
 test "a wrong phrase prints nothing, whatever was asked for" with scenarios {
   with_file("Ana: every Friday, 10pm to 6am\nneed two: every Friday, 6pm to 8am\n", () => {
-    ended = run_command("crew.txt {one_week} --cover")
+    ended = run_command("crew.txt {one_week} {each("--cover", "--gaps")}")
     expect ended.exit_code == 1 and ended.stdout.is_empty()
     expect ended.stderr.starts_with("crew.txt:2:1: ")
   })
@@ -91,6 +91,7 @@ test "a wrong command line or a missing file exits with 2" with scenarios {
     ("gone.txt --from 2027-01-04 --to 2027-01-10", "no such file"),
     ("crew.txt --from 2027-01-04", "--to"),
     ("crew.txt --from 2027-01-04 --to 2027-01-03", "--to is before --from"),
+    ("crew.txt --from 2027-01-04 --to 2027-01-10 --cover --gaps", "can't both be given"),
     ("crew.txt --from 2027-02-29 --to 2027-03-01", "--from"),
     ("crew.txt --from 0000-12-31 --to 2027-03-01", "0001 to 9998"),
     ("crew.txt --from 2027-01-04 --to 9999-01-01", "0001 to 9998"),
@@ -98,6 +99,15 @@ test "a wrong command line or a missing file exits with 2" with scenarios {
   with_file("Ana: every day, all day", () => {
     ended = run_command(arguments)
     expect ended.exit_code == 2 and ended.stdout.is_empty() and ended.stderr.contains(message)
+  })
+}
+
+test "--gaps on a file with no need line exits with 2" with scenarios {
+  with_file(each("", "Ana: every Friday, 10pm to 6am\n# need 1: every day, all day"), () => {
+    expect run_command("crew.txt {one_week} --gaps") == CommandResult {
+      exit_code: 2,
+      stderr: "shifts: a `need` line is missing, so --gaps can't tell what's short\n",
+    }
   })
 }
 

@@ -1,8 +1,9 @@
-// How shifts, cover and mistakes are laid out.
+// How shifts, cover, gaps and mistakes are laid out.
 import time { Date }
 import unicode
 import ./calendar { weekday_of }
 import ./cover { Stretch }
+import ./gaps { Gap }
 import ./intervals { Interval, minutes_per_day }
 import ./roster { LineMistake, replacement_char }
 import ./schedule { Volunteer }
@@ -34,6 +35,12 @@ pub fn stretch_text(stretch: Stretch, volunteers: [Volunteer]) -> Text {
   }
 
   text
+}
+
+pub fn gap_text(gap: Gap) -> Text { counts_text(gap.when, gap.need, gap.have) }
+
+pub fn total_text(minutes: Int) -> Text {
+  "volunteer time short: {minutes / 60}h {(minutes % 60).zero_pad(2)}m"
 }
 
 // Replaces the characters that a terminal would act on, so that carets line up below the text.

@@ -23,17 +23,23 @@ for TZ in UTC0 EST5EDT,M3.2.0,M11.1.0; do
   diff expected out
 done
 
+echo 'need 1: every Saturday, 9pm to 6am' >> crew.txt
+expect_exit 4 crew.txt --from 2027-03-08 --to 2027-03-14 --gaps
+grep -qx 'volunteer time short: 1h 00m' out
+
 # Every write to /dev/full fails, as on a full disk. Not every system has it.
 if [ -c /dev/full ]; then
-  code=0
-  "$PROGRAM" crew.txt --from 2027-03-08 --to 2027-03-14 > /dev/full 2> err || code=$?
-  test "$code" = 3
-  grep -q 'the list is incomplete' err
+  for option in '' --cover --gaps; do
+    code=0
+    "$PROGRAM" crew.txt --from 2027-03-08 --to 2027-03-14 $option > /dev/full 2> err || code=$?
+    test "$code" = 3
+    grep -q 'the list is incomplete' err
+  done
 fi
 
 echo 'Ben: every Friday, 10 to 6' >> crew.txt
 expect_exit 1 crew.txt --from 2027-03-08 --to 2027-03-14
-grep -q '^crew.txt:2:20: ' err
+grep -q '^crew.txt:3:20: ' err
 test ! -s out
 
 expect_exit 2 missing.txt --from 2027-03-08 --to 2027-03-14
@@ -41,3 +47,5 @@ grep -q 'no such file or folder' err
 
 expect_exit 0 --help
 grep -q usage out
+grep -q -e --cover out
+grep -q -e --gaps out
