@@ -435,3 +435,106 @@ test "a whole crew's list is the model's" (entries: [Entry; 10], is_short: Bool,
     }
   })
 }
+
+// The counts are small, so that a crew of three can meet them.
+type FewPeople = Int where 1 <= it <= 4
+data ModelNeed { count: FewPeople, line: Line, is_above: Bool }
+
+// Bit n of `who` is set if the crew's nth volunteer is on.
+data ModelMinute { need: Int = 0, who: Int = 0 }
+
+// This marks the whole calendar, so every span is compared with the same minutes.
+fn model_minutes(crew: [ModelVolunteer], needs: [ModelNeed]) -> List<ModelMinute> {
+  var minutes = List.filled((calendar_days.size + 1) * 1440, ModelMinute {})
+  for need in needs {
+    for (start, end) in model_runs(need.line, []) {
+      for edit minute in minutes[start..end] { minute.need = max(minute.need, need.count) }
+    }
+  }
+
+  for position, volunteer in crew {
+    for (start, end) in volunteer.lines.flat_map(line => model_runs(line, volunteer.away)) {
+      for edit minute in minutes[start..end] { minute.who |= 1 << position }
+    }
+  }
+
+  minutes
+}
+
+fn ModelMinute.have(self) -> Int { (@who & 1) + ((@who >> 1) & 1) + (@who >> 2) }
+
+fn ModelMinute.short(self) -> Int { max(@need - @have(), 0) }
+
+fn ModelMinute.written(self, start: Int, end: Int) -> Text {
+  short = if @short() > 0 { ", short {@short()}" } else { "" }
+  "{model_text(start, end)}  need {@need}, have {@have()}{short}"
+}
+
+// The minutes are the span's, and `first` is its first day.
+fn model_cover(crew: [ModelVolunteer], minutes: [ModelMinute], first: Int) -> CommandResult {
+  var stdout = "", start = first * 1440
+  for run in minutes.chunks_by(minute => minute) {
+    var names = List<Text>()
+    for position, volunteer in crew {
+      if ((run[0].who >> position) & 1) == 1 { names.push(volunteer.name) }
+    }
+
+    counts = run[0].written(start, start + run.size)
+    if not names.is_empty() {
+      stdout.add("{counts}: {names.join("; ")}\n")
+    } else if run[0].need > 0 {
+      stdout.add("{counts}\n")
+    }
+
+    start += run.size
+  }
+
+  CommandResult { stdout: if stdout.is_empty() { "nothing needed or offered\n" } else { stdout } }
+}
+
+fn model_gaps(minutes: [ModelMinute], first: Int) -> CommandResult {
+  total = minutes.sum(minute => minute.short())
+  if total == 0 { return CommandResult { stdout: "no gaps\n" } }
+
+  var stdout = "", start = first * 1440
+  for run in minutes.chunks_by(minute => (minute.need, minute.have())) {
+    if run[0].short() > 0 { stdout.add("{run[0].written(start, start + run.size)}\n") }
+    start += run.size
+  }
+
+  stdout.add("volunteer time short: {total / 60}h {(total % 60).zero_pad(2)}m\n")
+  CommandResult { exit_code: 4, stdout }
+}
+
+fn File.with_need(self, need: ModelNeed) -> File {
+  alone = File { definitions: @definitions }.with_phrase(
+    "need {need.count}",
+    need.line.without_refused_exclusions(),
+  )
+  File { ..alone, lines: if need.is_above { alone.lines + @lines } else { @lines + alone.lines } }
+}
+
+test "the cover and the gaps are the model's" (
+  entries: [Entry; 8],
+  needs: [ModelNeed; 3],
+  edges: (At, At),
+) with scenarios {
+  (offers, crew) = crew_of(entries)
+  var file = copy offers
+  for need in needs { file = file.with_need(need) }
+  minutes = model_minutes(crew, needs)
+
+  scenarios.run(main.main, autostart: false, () => {
+    for (first, last) in [(2, 119), (min(edges.0, edges.1), max(edges.0, edges.1))] {
+      command = "- --from {date_text(first)} --to {date_text(last)}"
+      in_span = minutes[first * 1440..(last + 1) * 1440]
+      expect run_command("{command} --cover", input: file.written())
+        == model_cover(crew, in_span, first)
+      expect run_command("{command} --gaps", input: file.written()) == model_gaps(in_span, first)
+
+      // The needs make no difference to the list.
+      expect run_command(command, input: file.written())
+        == run_command(command, input: offers.written())
+    }
+  })
+}
