@@ -38,3 +38,33 @@ awk 'BEGIN {
   "$PROGRAM" crew.txt --from 0001-01-01 --to 9998-12-31 > out
 )
 expect_count "single dates" 20000 "$(grep -c '^  Fri 2027-01-08' out)"
+
+# Nor must the cover or the gaps, though the span has five billion minutes.
+echo 'need 999: 2027-01-08, 5pm to 9pm' >> crew.txt
+(
+  ulimit -t 20
+  "$PROGRAM" crew.txt --from 0001-01-01 --to 9998-12-31 --cover > out
+  expect_count "names on one line" 20000 "$(tail -n 1 out | tr ';' '\n' | wc -l)"
+  code=0
+  "$PROGRAM" crew.txt --from 0001-01-01 --to 9998-12-31 --gaps > out || code=$?
+  expect_count "exit code" 4 "$code"
+  grep -qx 'volunteer time short: 999h 00m' out
+)
+
+# A year for 1,000 volunteers. One begins an hour's shift at each minute from 00:00 to 16:39, so the
+# people change at each of the day's first 1,060 minutes, and 60 are on at most.
+awk 'BEGIN {
+  print "need 60: every day, all day"
+  for (n = 0; n < 1000; n++) {
+    printf "V%d: every day, %02d:%02d to %02d:%02d\n", n, n / 60, n % 60, n / 60 + 1, n % 60
+  }
+}' > crew.txt
+(
+  ulimit -t 10
+  lines=$("$PROGRAM" crew.txt --from 2027-01-01 --to 2027-12-31 --cover | wc -l)
+  expect_count "lines of cover" $((365 * 1060)) "$lines"
+  code=0
+  "$PROGRAM" crew.txt --from 2027-01-01 --to 2027-12-31 --gaps > out || code=$?
+  expect_count "exit code" 4 "$code"
+  grep -qx "volunteer time short: $((365 * (60 * 24 - 1000)))h 00m" out
+)
