@@ -1,7 +1,7 @@
 // Who's on, and how many are needed, all through a span.
 import ./intervals { Interval, any_covers }
 import ./schedule { Need, Schedule, Span }
-import ./sweep { Sweep, is_on }
+import ./sweep { Sweep, are_rising, is_on }
 
 // Some time in which nothing changes. The people are positions in the list of volunteers.
 pub data Stretch { when: Interval, need: Int, people: List<Int> }
@@ -72,6 +72,55 @@ fn Cover.need_now(self) -> Int {
   @needs.on.map(which => Int(@schedule.needs[which].count)).max() else 0
 }
 
+proof fn rising_lists_are_equal(a: [Int], b: [Int]) {
+  require are_rising(a), are_rising(b)
+  require every number: Int { a.has(number) == b.has(number) }
+  claim a == b
+
+  prove every number in a { b.has(number) }
+  prove every number in b { a.has(number) }
+
+  same_members_sorted(a, b, (x, y) => x < y)
+}
+
+proof fn are_the_people_at(schedule: Schedule, minute: Int, people: [Int]) {
+  require are_rising(people)
+  require every who: Int { people.has(who) == is_working(schedule, who, minute) }
+  claim people == people_at(schedule, minute)
+
+  prove are_rising(people_at(schedule, minute))
+  prove every who: Int {
+    people_at(schedule, minute).has(who) == is_working(schedule, who, minute)
+  }
+
+  rising_lists_are_equal(people, people_at(schedule, minute))
+}
+
+// Moves to the next minute at which a shift or a need begins or ends, or to the end of the span.
+fn Cover.advance(edit self) {
+  proved require @span.covers(@now())
+  claim @schedule == old @schedule and @span == old @span and old @now() < @now()
+  claim every minute in old @now()..@now() {
+    need_at(@schedule, minute) == need_at(@schedule, old @now())
+  }
+
+  claim every minute in old @now()..@now() { people_at(@schedule, minute) == old @crew.on }
+
+  next_change = @needs.steady_until(@crew.steady_until(@span.interval().end))
+  prove every minute in @now()..next_change { people_at(@schedule, minute) == @crew.on } by {
+    are_the_people_at(@schedule, minute, @crew.on)
+  }
+
+  prove every minute in @now()..next_change {
+    every which in 0..@schedule.needs.size {
+      is_asking(@schedule, which, minute) == is_asking(@schedule, which, @now())
+    }
+  }
+
+  @crew.move_to(next_change)
+  @needs.move_to(next_change)
+}
+
 pub Cover is Iterator {
   fn next(edit self) -> Stretch? {
     claim @schedule == old @schedule and @span == old @span
@@ -102,11 +151,31 @@ pub Cover is Iterator {
 
     (need, people) = (@need_now(), copy @crew.on)
     while @now() < end and @need_now() == need and @crew.on == people {
-      next_change = @needs.steady_until(@crew.steady_until(end))
-      @crew.move_to(next_change)
-      @needs.move_to(next_change)
+      invariant @schedule == old @schedule and @span == old @span and start <= @now()
+      invariant every minute in start..@now() {
+        need == need_at(@schedule, minute) and people == people_at(@schedule, minute)
+      }
+
+      @advance()
+    }
+
+    prove if @now() < end { @crew.on == people_at(@schedule, @now()) } by {
+      are_the_people_at(@schedule, @now(), @crew.on)
     }
 
     Stretch { when: Interval { start, end: @now() }, need, people }
   }
+}
+
+// I'm counted at a minute, once, exactly when the list for any span that has it gives me a shift
+// then.
+pub proof fn the_cover_agrees_with_the_list(schedule: Schedule, span: Span, who: Int, minute: Int) {
+  require 0 <= who < schedule.volunteers.size and span.covers(minute)
+
+  claim people_at(schedule, minute).has(who)
+    == any_covers(schedule.volunteers[who].shifts(span), minute)
+
+  // The people are volunteers, in the list's order, and none is there twice.
+  claim every person in people_at(schedule, minute) { 0 <= person < schedule.volunteers.size }
+  claim are_rising(people_at(schedule, minute))
 }

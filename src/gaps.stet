@@ -13,14 +13,16 @@ spec fn in_a_gap(gaps: [Gap], minute: Int) -> Bool {
   any gap in gaps { gap.when.covers(minute) }
 }
 
-spec fn have_right_numbers(gaps: [Gap], schedule: Schedule) -> Bool {
-  every gap in gaps {
-    every minute: Int {
-      if gap.when.covers(minute) {
-        gap.need == need_at(schedule, minute) and gap.have == people_at(schedule, minute).size
-      }
+spec fn Gap.has_right_numbers(self, schedule: Schedule) -> Bool {
+  every minute: Int {
+    if @when.covers(minute) {
+      @need == need_at(schedule, minute) and @have == people_at(schedule, minute).size
     }
   }
+}
+
+spec fn have_right_numbers(gaps: [Gap], schedule: Schedule) -> Bool {
+  every gap in gaps { gap.has_right_numbers(schedule) }
 }
 
 // The gaps are in order and share no minute, and two of them touch only if their numbers differ.
@@ -37,6 +39,20 @@ spec fn are_distinct(gaps: [Gap]) -> Bool {
 
 // A handover changes the people but not the numbers, so it only makes the last gap longer.
 fn add_gap(edit gaps: List<Gap>, gap: Gap) {
+  proved require are_distinct(gaps)
+  proved require every earlier in gaps { earlier.when.end <= gap.when.start }
+  claim are_distinct(gaps)
+  claim every kept in gaps { kept.when.end <= gap.when.end }
+  claim every minute: Int {
+    in_a_gap(gaps, minute) == (in_a_gap(old gaps, minute) or gap.when.covers(minute))
+  }
+
+  claim every schedule: Schedule {
+    if have_right_numbers(old gaps, schedule) and gap.has_right_numbers(schedule) {
+      have_right_numbers(gaps, schedule)
+    }
+  }
+
   if gaps.last() is some(last)
       and last.when.end == gap.when.start
       and last.need == gap.need
@@ -58,6 +74,14 @@ pub fn find_gaps(schedule: Schedule, span: Span) -> List<Gap> {
 
   var gaps = List<Gap>(), cover = Cover(schedule, span)
   while cover.next() is some(stretch) {
+    invariant cover.schedule == schedule and cover.span == span
+    invariant are_distinct(gaps) and have_right_numbers(gaps, schedule)
+    invariant every gap in gaps { gap.when.end <= cover.now() }
+    invariant every minute: Int {
+      in_a_gap(gaps, minute)
+        == (span.covers(minute) and minute < cover.now() and is_short(schedule, minute))
+    }
+
     have = stretch.people.size
     if have < stretch.need {
       add_gap(edit gaps, Gap { when: stretch.when, need: stretch.need, have })

@@ -55,8 +55,34 @@ pub type Sweep {
 
 // The intervals are joined first, so that the end of one isn't a change while another goes on.
 fn changes_of(track: Int, intervals: [Interval], now: Int) -> List<Change> {
+  claim every change in result {
+    change.track == track
+      and now < change.minute
+      and change.is_on == any_covers(intervals, change.minute)
+  }
+
+  claim every earlier: Int {
+    every later: Int {
+      if now <= earlier < later and any_covers(intervals, earlier) != any_covers(intervals, later) {
+        has_change(result, track, earlier, later)
+      }
+    }
+  }
+
   var changes = List<Change>()
-  for piece in joined(intervals) {
+  pieces = joined(intervals)
+  for at, piece in pieces {
+    invariant every change in changes {
+      change.track == track
+        and now < change.minute
+        and change.is_on == any_covers(pieces, change.minute)
+    }
+
+    invariant every done in pieces[..at] {
+      (done.start <= now or changes.has(Change { minute: done.start, track, is_on: true }))
+        and (done.end <= now or changes.has(Change { minute: done.end, track, is_on: false }))
+    }
+
     if now < piece.start {
       changes.push(Change { minute: piece.start, track, is_on: true })
     }
@@ -69,17 +95,42 @@ fn changes_of(track: Int, intervals: [Interval], now: Int) -> List<Change> {
   changes
 }
 
+fn latest_first(take changes: List<Change>) -> List<Change> {
+  claim every change: Change { result.has(change) == (old changes).has(change) }
+  claim are_latest_first(result)
+
+  changes.sort_by_int(change => change.minute)
+  changes.reverse()
+  changes
+}
+
 pub fn Sweep.new(tracks: [List<Interval>], now: Int) -> Sweep {
   claim result.tracks == tracks and result.now == now
 
   var on = List<Int>(), upcoming = List<Change>()
   for track, intervals in tracks {
+    invariant are_rising(on)
+    invariant every done: Int { on.has(done) == (done < track and is_on(tracks, done, now)) }
+    invariant every change in upcoming {
+      now < change.minute and change.is_on == is_on(tracks, change.track, change.minute)
+    }
+
+    invariant every done in 0..track {
+      every earlier: Int {
+        every later: Int {
+          if now <= earlier < later and is_on(tracks, done, earlier) != is_on(tracks, done, later) {
+            has_change(upcoming, done, earlier, later)
+          }
+        }
+      }
+    }
+
     if intervals.any(interval => interval.start <= now < interval.end) { on.push(track) }
     upcoming.append(changes_of(track, intervals, now))
   }
 
-  upcoming.sort_by_int(change => -change.minute)
-  Sweep { tracks: proof_only(tracks), now, on, upcoming }
+  prove foretell(upcoming, tracks, now)
+  Sweep { tracks: proof_only(tracks), now, on, upcoming: latest_first(upcoming) }
 }
 
 // Returns the minute of the next change, or `limit` if that's sooner.
@@ -110,6 +161,17 @@ pub fn Sweep.move_to(edit self, minute: Int) {
   claim @now == minute and @tracks == old @tracks
 
   while @upcoming.last() is some(change) and change.minute <= minute {
+    invariant are_rising(@on)
+    invariant @upcoming.is_prefix_of(old @upcoming)
+    invariant every done in (old @upcoming)[@upcoming.size..] { done.minute <= minute }
+
+    // A track is already right for that minute, unless it has a change still to be applied.
+    invariant every track: Int {
+      @on.has(track) == is_on(@tracks, track, minute) or has_change(@upcoming, track, @now, minute)
+    }
+
+    prove change.is_on == is_on(@tracks, change.track, minute)
+      or has_change(@upcoming[..@upcoming.size - 1], change.track, change.minute, minute)
     apply(edit @on, change)
     @upcoming.pop()
   }
