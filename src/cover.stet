@@ -76,22 +76,12 @@ proof fn rising_lists_are_equal(a: [Int], b: [Int]) {
   require are_rising(a), are_rising(b)
   require every number: Int { a.has(number) == b.has(number) }
   claim a == b
-
-  prove every number in a { b.has(number) }
-  prove every number in b { a.has(number) }
-
-  same_members_sorted(a, b, (x, y) => x < y)
 }
 
 proof fn are_the_people_at(schedule: Schedule, minute: Int, people: [Int]) {
   require are_rising(people)
   require every who: Int { people.has(who) == is_working(schedule, who, minute) }
   claim people == people_at(schedule, minute)
-
-  prove are_rising(people_at(schedule, minute))
-  prove every who: Int {
-    people_at(schedule, minute).has(who) == is_working(schedule, who, minute)
-  }
 
   rising_lists_are_equal(people, people_at(schedule, minute))
 }
@@ -151,7 +141,7 @@ pub Cover is Iterator {
 
     (need, people) = (@need_now(), copy @crew.on)
     while @now() < end and @need_now() == need and @crew.on == people {
-      invariant @schedule == old @schedule and @span == old @span and start <= @now()
+      // A change that makes no difference, such as a smaller need's, is passed over.
       invariant every minute in start..@now() {
         need == need_at(@schedule, minute) and people == people_at(@schedule, minute)
       }

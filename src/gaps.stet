@@ -74,9 +74,6 @@ pub fn find_gaps(schedule: Schedule, span: Span) -> List<Gap> {
 
   var gaps = List<Gap>(), cover = Cover(schedule, span)
   while cover.next() is some(stretch) {
-    invariant cover.schedule == schedule and cover.span == span
-    invariant are_distinct(gaps) and have_right_numbers(gaps, schedule)
-    invariant every gap in gaps { gap.when.end <= cover.now() }
     invariant every minute: Int {
       in_a_gap(gaps, minute)
         == (span.covers(minute) and minute < cover.now() and is_short(schedule, minute))

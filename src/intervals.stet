@@ -81,7 +81,6 @@ pub fn joined(intervals: [Interval]) -> List<Interval> {
   var pieces = List<Interval>()
   by_start = intervals.sorted()
   for at, interval in by_start {
-    invariant are_apart(pieces)
     invariant every minute: Int {
       any_covers(pieces, minute) == any_covers(by_start[..at], minute)
     }

@@ -72,12 +72,6 @@ fn changes_of(track: Int, intervals: [Interval], now: Int) -> List<Change> {
   var changes = List<Change>()
   pieces = joined(intervals)
   for at, piece in pieces {
-    invariant every change in changes {
-      change.track == track
-        and now < change.minute
-        and change.is_on == any_covers(pieces, change.minute)
-    }
-
     invariant every done in pieces[..at] {
       (done.start <= now or changes.has(Change { minute: done.start, track, is_on: true }))
         and (done.end <= now or changes.has(Change { minute: done.end, track, is_on: false }))
@@ -115,6 +109,7 @@ pub fn Sweep.new(tracks: [List<Interval>], now: Int) -> Sweep {
       now < change.minute and change.is_on == is_on(tracks, change.track, change.minute)
     }
 
+    // No track that's been added comes on or goes off without a change to say so.
     invariant every done in 0..track {
       every earlier: Int {
         every later: Int {
@@ -161,17 +156,13 @@ pub fn Sweep.move_to(edit self, minute: Int) {
   claim @now == minute and @tracks == old @tracks
 
   while @upcoming.last() is some(change) and change.minute <= minute {
-    invariant are_rising(@on)
     invariant @upcoming.is_prefix_of(old @upcoming)
-    invariant every done in (old @upcoming)[@upcoming.size..] { done.minute <= minute }
 
     // A track is already right for that minute, unless it has a change still to be applied.
     invariant every track: Int {
       @on.has(track) == is_on(@tracks, track, minute) or has_change(@upcoming, track, @now, minute)
     }
 
-    prove change.is_on == is_on(@tracks, change.track, minute)
-      or has_change(@upcoming[..@upcoming.size - 1], change.track, change.minute, minute)
     apply(edit @on, change)
     @upcoming.pop()
   }
