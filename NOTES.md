@@ -40,8 +40,7 @@ noticed by weekdays, `10:00 to 02:00` is 16 hours, and `O'Neil` and `O’Neil` a
   above it and below.
 - `need` and `needs` are recognized as names are compared, so invisible characters don't hide them.
   A comma ends the word too, so `Need, Sam` is a wrong line.
-- A need's number may have leading zeros. A date after it needs a space after the colon, as it does
-  after a name that ends in a digit.
+- A need's number may have leading zeros. A date may follow its colon with no space.
 - With `--gaps`, a wrong phrase is reported ahead of a missing `need` line, and lost output exits with
   3 even if there are gaps. A `need` line counts even if it has no time in the span.
 - A reader that closes the pipe, as `head` does, ends the tool quietly with 141, whatever it's printing.

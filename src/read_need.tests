@@ -63,6 +63,12 @@ test "a need's hours are refused as a volunteer's are" {
   expect mistakes_in("need 2: {phrase}") == "1 {refusal(phrase)}"
 }
 
+test "a need's colon isn't taken for a time's" {
+  expect read_roster("need 2:2027-01-08, all day") == read_roster("need 2: 2027-01-08, all day")
+  expect mistakes_in("need 2 every day, 09:00 to 10:00")
+    == "1 [need 2 every day, 09] expected `need` and a number from 1 to 999 in digits, such as `need 2:`"
+}
+
 test "a need is never away" {
   expect mistakes_in("need 2: every day, all day\nneed 2: Away 2027-01-08")
     == "2 [Away] a need can't be `away`: add `, except` to the line that gives it"

@@ -192,7 +192,7 @@ fn Roster.add_line(edit self, whole_line: Str, number: Int) {
 
   if line.cut('=') is (before_equals, some(_)) and not before_equals.has(':') {
     @add_definition(line, before_equals)
-  } else if name_part(line) is some(before_colon) and is_meant_as_need(before_colon) {
+  } else if line.cut(':') is (before_colon, some(_)) and is_meant_as_need(before_colon) {
     @add_need(line, before_colon)
   } else {
     @add_phrase(line, whole_line, number)
