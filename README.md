@@ -216,23 +216,44 @@ Once the phrases have been read, these hold for any volunteer and span:
 
 These stop at the list of shifts. Turning that list into text and printing it is only tested.
 
+### Proved about the cover and the gaps
+
+Once the phrases have been read, these hold for any volunteers, needs and span:
+
+- A minute's need is the largest of the needs that have it, or 0 if none does.
+- A volunteer is counted at a minute, once, exactly when the list gives them a shift that has it.
+  Those who are on are in the list's order.
+- The cover divides the span, from its first minute to its last, into stretches. Each has the right
+  need and people for all of its minutes, and lasts until one of those changes or the span ends.
+- Every minute of the span that has fewer volunteers than it needs is in exactly one gap, with the
+  right `need` and `have`, and no other minute is in any.
+- The gaps are in order, and two of them touch only if `need` or `have` differs.
+- A minute has the same need and people in every span that has it.
+- The gaps that are passed on to be printed are those that were found. The exit code is then 4 just
+  when there are some and the printing reported no failure. A file with no needs is never searched
+  for gaps.
+
+These stop at the stretches and the gaps. Leaving out the idle stretches, adding up the total, and
+turning it all into text and printing it are only tested.
+
 ### Proved about reading the file
 
 - Every line is looked at. One with anything but spaces before its comment is either read as a
-  phrase, time away or a definition, or is refused.
+  phrase, time away, a need or a definition, or is refused.
 - A line is accepted only if no word is left over at its end.
 - Once the file has been read, each `away` line is checked for "Friday night" against all of that
   volunteer's hours, wherever they're written.
-- The file is rejected if any line is refused, and only then. Then no list is printed, and the exit
-  code is 1.
+- The file is rejected if any line is refused, and only then. Then no list, cover or gaps are
+  printed, and the exit code is 1.
 - A date that's read among some days, such as one after `starting` or `ending`, becomes the first or
   last date of one of their patterns.
 - The days, hours and exclusions that are read stay in their phrase, and a definition has all the
   days that it lists.
 - Each phrase or time away that's read goes to the volunteer that its line names, and to nobody
   else, and no later line removes it.
-- Just those volunteers are passed on to be printed, with the span that was asked for. The exit code
-  is then 0 only if the printing reported no failure.
+- Every need that's read is kept, with its number and its phrase, and there are no others.
+- The list, the cover and the gaps are made from just what was read, with the span that was asked
+  for. The exit code is 0 only if the printing reported no failure, and is 3 if it reported one.
 
 They don't say that words are read rightly, that every weekday in a list is kept,
 that the right lines are refused, or that a name such as `the holidays` finds its days.
@@ -242,8 +263,10 @@ that the right lines are refused, or that a name such as `the holidays` finds it
 | What | How |
 |-|-|
 | What a phrase means, and the layout of the list | Generated files are run through the command, and the output is compared with a slow model's. They have several volunteers, every form of days, `starting` and `ending`, `and` lists, named days, both clocks and `away` lines. Their dates are all from December 2027 to March 2028, and examples cover other years. |
+| The lines of `--cover` and `--gaps`, and the total | The same kind of files, with needs, are compared with a model that marks every minute. Examples cover the span's edges, handovers and a missing `need` line. |
+| Which lines are needs, and their numbers | Examples. |
 | Which lines are refused | Examples of each refusal. Pairs of times on both clocks, and weekly "Friday night" exclusions, are compared with the rules above. Leaving off an am or pm never makes hours longer, unless both times are then HH:MM. |
 | Splitting a line into words | Generated text, of which only the spaces may be lost. |
 | Which names are the same volunteer or the same days | Examples, and respelled names. |
 | Showing each mistake, with carets at its spot | Examples, and garbled phrases. |
-| The widest span, a large file and a full disk | Scripts that run the built program. |
+| The widest span, a large file, a year's cover and gaps for 1,000 volunteers, and a full disk | Scripts that run the built program. |
