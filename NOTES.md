@@ -1,12 +1,13 @@
 # Notes
 
 ## Open questions
-- **Should `need2:` or `need-2:` be refused?** Words end at spaces and commas, so the first word
-  there isn't `need`, and the line is a volunteer's, as `Needham`'s is. It may be a slip, though.
+- **Should `Needed 2:` be refused too?** A letter follows `need` there, so the line is a volunteer's,
+  as `Needham`'s is. It may be a slip, though, and could hide a gap as `need2:` did.
 
 The owner has settled six earlier questions, all as built, and README.md gives each under "Limits".
 Shifts are listed whole, exclusions go by calendar days, there's no time zone, "Friday night" is
 noticed by weekdays, `10:00 to 02:00` is 16 hours, and `O'Neil` and `O’Neil` are two volunteers.
+A seventh was settled the other way: `need2:` and `need-2:` are refused.
 
 ## What must always hold
 1. Every minute that I offered, and didn't exclude, is in one of my shifts.
@@ -22,6 +23,9 @@ noticed by weekdays, `10:00 to 02:00` is 16 hours, and `O'Neil` and `O’Neil` a
    right numbers, and no other minute is in any.
 9. I'm counted at a minute, once, exactly when the ordinary list gives me a shift that has it.
 10. What's said of a minute is the same in every span that has it.
+11. Joining never bridges a break. Every minute of a joined shift is one that I offered and didn't
+    exclude.
+12. Two of my listed shifts overlap or touch only if their run is longer than 24 hours.
 
 ## Other rules
 - Names that differ only in case, invisible characters or the amount of space around their words are
@@ -30,6 +34,8 @@ noticed by weekdays, `10:00 to 02:00` is 16 hours, and `O'Neil` and `O’Neil` a
 - A name can't contain `:`, `=` or `#`. If it ends in a digit, a date after it needs a space after
   the colon, or the two look like a time.
 - Volunteers are listed in the order that they first appear, with "no shifts" if the span has none.
+- A run's length is on the wall clock, and takes in its shifts outside the span. So the span never
+  decides what's joined (rule 5).
 - Each wrong line gets one error, for its first mistake. Columns count characters.
 - A weekday, or a count such as `first`, that's repeated in one list is refused as a likely slip.
 - Days can't be given the same name twice, or be named `first` to `fifth` or `last`.
@@ -39,7 +45,8 @@ noticed by weekdays, `10:00 to 02:00` is 16 hours, and `O'Neil` and `O’Neil` a
 - An `away` line is checked for the "Friday night" ambiguity against all of that volunteer's lines,
   above it and below.
 - `need` and `needs` are recognized as names are compared, so invisible characters don't hide them.
-  A comma ends the word too, so `Need, Sam` is a wrong line.
+  Anything but a letter ends the word, so `Need, Sam` and `Need-Smith` are wrong lines. A letter of
+  any script counts, with its accent typed either way, so `Needé` and `Neeḍ` are names.
 - A need's number may have leading zeros. A date may follow its colon with no space.
 - With `--gaps`, a wrong phrase is reported ahead of a missing `need` line, and lost output exits with
   3 even if there are gaps. A `need` line counts even if it has no time in the span.
