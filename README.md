@@ -159,8 +159,9 @@ the colon it's read as a volunteer's hours are, with named days and `except`, bu
 needs overlap, the largest applies, and they aren't added. Elsewhere the need is 0. The list of shifts
 leaves needs out.
 
-The number is in digits, from 1 to 999. Any other name whose first word is `need` or `needs` is a
-wrong line, so that a slip such as `need two:` doesn't become a volunteer. `Needham` is still a name.
+The number is in digits, from 1 to 999. Any other name that begins with `need` or `needs`, with no
+letter straight after, is a wrong line. So a slip such as `need two:`, `need2:` or `need-2:` doesn't
+become a volunteer. `Needham` is still a name.
 
 ### What's refused as ambiguous
 

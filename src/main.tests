@@ -78,6 +78,15 @@ test "a wrong phrase prints nothing, whatever was asked for" with scenarios {
   })
 }
 
+test "a slip in a need's name is refused, and doesn't fill the gap" with scenarios {
+  (first_line, slip, option) = each(("need 1", "need2", " --gaps"), ("Ana", "Needs-2", ""))
+  with_file("{first_line}: every Friday, 6pm to 10pm\n{slip}: every Friday, 6pm to 10pm\n", () => {
+    ended = run_command("crew.txt {one_week}{option}")
+    expect ended.exit_code == 1 and ended.stdout.is_empty()
+    expect ended.stderr.starts_with("crew.txt:2:1: expected `need` and a number")
+  })
+}
+
 test "every wrong line is shown, however many there are" with scenarios {
   with_file("Ana: every day, all day\nBen: someday\n".repeat(200), () => {
     ended = run_command("crew.txt {one_week}")

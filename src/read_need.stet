@@ -1,15 +1,16 @@
 // Reads a line such as "need 2: every Friday, 6pm to 8am".
+import unicode
 import ./read_days { NamedDays }
 import ./read_phrase { read_phrase }
 import ./schedule { Need, NeedCount }
 import ./words { Mistake, Spot, Words, name_key }
 
-// Slips such as "needs 2" and "need two" count, so that they're refused and don't become
+// Slips such as "needs 2", "need two" and "need2" count, so that they're refused and don't become
 // volunteers.
 pub fn is_meant_as_need(name: Str) -> Bool {
   key = name_key(name)
-  words = Words(key)
-  words.is_at("need") or words.is_at("needs")
+  (first_letters, _) = unicode.split_prefix_where(key, c => unicode.is_letter(c))
+  first_letters == "need" or first_letters == "needs"
 }
 
 fn count_in(name: Str) -> NeedCount? {

@@ -32,15 +32,32 @@ test "any other name that begins with the word `need` or `needs` is a wrong line
     "need ２",
     "need, 2",
     "Need Smith",
+    "need2",
+    "need-2",
+    "Needs-2",
+    "NEEDS2",
+    "need\u{200b}2",
+    "need_2",
+    "need(2)",
+    "need–2",
+    "need２",
+    "need's",
+    "Need-Smith",
   )
   expect mistakes_in("  {name} : {each("every day, all day", "away 2027-01-08")}")
     == "1 [{name}] expected `need` and a number from 1 to 999 in digits, such as `need 2:`"
 }
 
 test "a name that only has those letters is still a volunteer's" {
-  name = each("Needham", "Needham 2", "Sam Need", "Need-Smith", "need2")
+  name =
+    each("Needham", "Needham 2", "Sam Need", "Needs\u{200b}on", "Needé", "Need美", "Nee", "2need")
   schedule = read_roster("{name}: every day, all day")
   expect schedule.needs.is_empty() and schedule.volunteers.map(v => v.name) == [name]
+}
+
+test "an accent makes another letter, whichever way it's typed" {
+  name = each("Nee\u{1e0d}", "Need\u{323}", "Need\u{15b}", "Needs\u{301}")
+  expect read_roster("{name}: every day, all day").volunteers.map(v => v.name) == [name]
 }
 
 test "a need's hours are read as a volunteer's are, wherever it stands" {
