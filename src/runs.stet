@@ -1,0 +1,22 @@
+// Joins a volunteer's shifts for the list. Shifts that overlap or touch belong to the same run.
+import ./intervals { Interval, joined, minutes_per_day }
+
+// A longer run reads better day by day.
+const longest_joined = minutes_per_day
+
+// Returns each run as one shift, or as it was if it's too long. The shifts have to be in order.
+fn join_short_runs(shifts: [Interval]) -> List<Interval> {
+  var listed = List<Interval>(), next = 0
+  for run in joined(shifts) {
+    first = next
+    while next < shifts.size and shifts[next].start < run.end { next += 1 }
+
+    if run.end - run.start <= longest_joined {
+      listed.push(run)
+    } else {
+      listed.extend(shifts[first..next])
+    }
+  }
+
+  listed
+}
