@@ -38,8 +38,7 @@ Dev
 ```
 
 The span includes both dates, which can be in the years 0001 to 9998. A shift with any time in the
-span is listed whole. A volunteer's overlapping shifts are listed separately, and identical ones
-once. Times are what the local clock shows, even on a night when it changes.
+span is listed whole. Times are what the local clock shows, even on a night when it changes.
 
 If any line is wrong, no shifts are listed. `-` reads standard input:
 
@@ -56,6 +55,32 @@ $ echo 'Ana: every Friday, 10 to 6am' | tmp/main - --from 2027-01-04 --to 2027-0
 | 2 | The command line is wrong, the file can't be read, or `--gaps` finds no `need` line. |
 | 3 | The output couldn't be written. |
 | 4 | `--gaps` found time that's short. |
+
+## Back-to-back and overlapping shifts
+
+Two of a volunteer's shifts belong to the same *run* if they overlap, or if one ends at the minute
+that the other begins, midnight included. A run can have any number of shifts, from one line or
+several. So if Ana agrees to stay late one night,
+
+```text
+Ana: every Wednesday, 6pm to 10pm
+Ana: 2027-01-06, 10pm to 1am
+```
+
+her list shows one shift:
+
+```text
+Ana
+  Wed 2027-01-06 18:00 to Thu 2027-01-07 01:00
+```
+
+- A run of 24 hours or less is listed as one shift, from its earliest start to its latest end.
+- A longer run is listed shift by shift, with none of it joined, and identical shifts once.
+- Exclusions and time away are taken out first. A break of even a minute keeps shifts apart.
+- Shifts outside the span count toward their run. So Ana's shift is listed as above even in a span
+  that begins on the Thursday, and a long run stays unjoined however little of it is in the span.
+- Different volunteers' shifts are never joined. Joining makes no difference to `--cover` or
+  `--gaps`.
 
 ## Who's on: `--cover`
 

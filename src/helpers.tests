@@ -1,6 +1,7 @@
 import time { Date }
 import ./report { shift_text }
 import ./roster { Rejected, read_roster }
+import ./runs { listed_shifts }
 import ./schedule { Span }
 
 // Describes each mistake in a file, on a line that has its number, the text that it points to in
@@ -26,6 +27,6 @@ pub fn day_of(date: Str) -> Int { (Date.parse(date) else panic("not a date")).da
 // Lists the shifts of a file's first volunteer, as they're printed.
 pub fn shifts_in(file: Str, first: Str, last: Str) -> List<Text> {
   volunteer = read_roster(file).volunteers.first() else return []
-  volunteer.shifts(Span { first: day_of(first), last: day_of(last) })
+  listed_shifts(volunteer, Span { first: day_of(first), last: day_of(last) })
     .map(shift => shift_text(shift))
 }

@@ -6,7 +6,8 @@ import ./cover { Cover }
 import ./gaps { Gap, find_gaps, minutes_short }
 import ./report
 import ./roster
-import ./schedule { Schedule, Span, SpanDay, Volunteer }
+import ./runs { listed_shifts }
+import ./schedule { AskedSpan, Schedule, Span, Volunteer }
 
 const exit_bad_phrase: u8 = 1
 const exit_unreadable: u8 = 2
@@ -39,12 +40,12 @@ data Options {
 
 Options is cli.Cli { file as "FILE", first as "--from DATE", last as "--to DATE" }
 
-fn print_shifts(volunteers: [Volunteer], span: Span) {
+fn print_shifts(volunteers: [Volunteer], span: AskedSpan) {
   io.with_stdout(
     add => for index, volunteer in volunteers {
       if index > 0 { add("\n") }
       add("{volunteer.name}\n")
-      shifts = volunteer.shifts(span)
+      shifts = listed_shifts(volunteer, span)
       if shifts.is_empty() { add("  no shifts\n") }
       for shift in shifts { add("  {report.shift_text(shift)}\n") }
     }
@@ -73,7 +74,7 @@ fn print_gaps(gaps: [Gap]) {
 }
 
 // Prints what the options ask for, and returns the exit code.
-fn print_answer(options: Options, schedule: Schedule, span: Span) -> u8 {
+fn print_answer(options: Options, schedule: Schedule, span: AskedSpan) -> u8 {
   if options.cover {
     print_cover(schedule, span)
   } else if options.gaps {

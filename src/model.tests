@@ -275,8 +275,8 @@ fn File.written(self) -> Text {
   written + @lines
 }
 
-// Returns the first minute and the end of each run of free minutes in each day's offer.
-fn model_runs(line: Line, away: [Time]) -> List<(Int, Int)> {
+// Returns the first minute and the end of each stretch of free minutes in each day's offer.
+fn model_pieces(line: Line, away: [Time]) -> List<(Int, Int)> {
   var is_free = List.filled((calendar_days.size + 1) * 1440, true)
   for time_off in line.exclusions + away {
     for at in 0..calendar_days.size {
@@ -335,8 +335,31 @@ fn Line.without_refused_exclusions(self) -> Line {
   Line { ..self, exclusions }
 }
 
+// A run is all the marked minutes between two that aren't. This joins the whole calendar's shifts,
+// and knows nothing of the span.
+fn model_joined(shifts: [(Int, Int)]) -> List<(Int, Int)> {
+  var is_on = List.filled((calendar_days.size + 1) * 1440, false)
+  for (start, end) in shifts {
+    for minute in start..end { is_on[minute] = true }
+  }
+
+  var listed = List<(Int, Int)>(), start = 0
+  for alike in is_on.chunks_by(on => on) {
+    end = start + alike.size
+    if alike[0] and alike.size <= 24 * 60 {
+      listed.push((start, end))
+    } else if alike[0] {
+      listed.extend(shifts.filter(shift => start <= shift.0 < end))
+    }
+
+    start = end
+  }
+
+  listed
+}
+
 fn model_shifts(lines: [Line], away: [Time], first: Int, last: Int) -> List<Text> {
-  Set.of(lines.flat_map(line => model_runs(line, away)))
+  Set.of(model_joined(lines.flat_map(line => model_pieces(line, away))))
     .keys()
     .sorted()
     .filter(((start, end)) => end > first * 1440 and start < (last + 1) * 1440)
@@ -447,13 +470,13 @@ data ModelMinute { need: Int = 0, who: Int = 0 }
 fn model_minutes(crew: [ModelVolunteer], needs: [ModelNeed]) -> List<ModelMinute> {
   var minutes = List.filled((calendar_days.size + 1) * 1440, ModelMinute {})
   for need in needs {
-    for (start, end) in model_runs(need.line, []) {
+    for (start, end) in model_pieces(need.line, []) {
       for edit minute in minutes[start..end] { minute.need = max(minute.need, need.count) }
     }
   }
 
   for position, volunteer in crew {
-    for (start, end) in volunteer.lines.flat_map(line => model_runs(line, volunteer.away)) {
+    for (start, end) in volunteer.lines.flat_map(line => model_pieces(line, volunteer.away)) {
       for edit minute in minutes[start..end] { minute.who |= 1 << position }
     }
   }

@@ -1,5 +1,6 @@
 import ./helpers { day_of }
 import ./roster { Rejected, read_roster }
+import ./runs { listed_shifts }
 import ./schedule { Span }
 
 const sample = """
@@ -25,7 +26,7 @@ fn lays_out(file: Str) -> Bool {
 
   span = Span { first: day_of("2027-01-01"), last: day_of("2027-01-12") }
   for volunteer in schedule.volunteers {
-    for shift in volunteer.shifts(span) { expect shift_text(shift).contains(" to ") }
+    for shift in listed_shifts(volunteer, span) { expect shift_text(shift).contains(" to ") }
   }
 
   true

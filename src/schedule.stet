@@ -27,15 +27,22 @@ pub data Need { count: NeedCount, phrase: Phrase }
 // All that a file says. The volunteers are in the order that they first appear.
 pub data Schedule { volunteers: List<Volunteer>, needs: List<Need> }
 
-// A day from 0001-01-01 to 9998-12-31. Overnight hours reach past a span's edges, so the calendar's
-// first and last years are kept for them.
-pub type SpanDay = Int where -719_162 <= it <= 2_932_531
+// A day from 0001-01-01 to 9998-12-31. Overnight hours and runs of shifts reach past a span's
+// edges, so the calendar's first and last years are kept for them.
+type AskedDay = Int where -719_162 <= it <= 2_932_531
+
+// A day that can be asked for, or the one on either side.
+type SpanDay = Int where -719_163 <= it <= 2_932_532
 
 // A day of a span, or the day before it.
-type SpanOrEve = Int where -719_163 <= it <= 2_932_531
+type SpanOrEve = Int where -719_164 <= it <= 2_932_532
 
-// The days to list, including both ends.
+// The days to find shifts in, including both ends.
 pub data Span { first: SpanDay, last: SpanDay } where first <= last
+
+// A span that the command line can ask for, which leaves room to look beyond it.
+pub type AskedSpan = Span
+  where AskedDay.of(it.first) is not none and AskedDay.of(it.last) is not none
 
 pub spec fn Span.covers(self, minute: Int) -> Bool {
   @first * minutes_per_day <= minute < (@last + 1) * minutes_per_day

@@ -38,13 +38,13 @@ test "a shift that ends as the span begins isn't in it" {
   expect offering([weekly(:friday, 22, 24)]).shifts(span(9, 14)).is_empty()
 }
 
-test "overlapping shifts stay separate and in order, and a repeated one is listed once" {
+test "until they're joined, overlapping shifts are separate and in order, and none is repeated" {
   volunteer = offering([weekly(:monday, 12, 15), weekly(:monday, 9, 13), weekly(:monday, 12, 15)])
   expect volunteer.shifts(span(4, 4)) == [shift(4, 9, 13), shift(4, 12, 15)]
 }
 
-test "a span's days run from the year 1 to the year 9998" {
-  expect SpanDay.of(-719_163) is none and SpanDay.of(2_932_532) is none
+test "the days that can be asked for run from the year 1 to the year 9998" {
+  expect AskedDay.of(-719_163) is none and AskedDay.of(2_932_532) is none
   expect "{Date.from_day_number(-719_162)}" == "0001-01-01"
   expect "{Date.from_day_number(2_932_531)}" == "9998-12-31"
 }
