@@ -358,12 +358,18 @@ fn model_joined(shifts: [(Int, Int)]) -> List<(Int, Int)> {
   listed
 }
 
-fn model_shifts(lines: [Line], away: [Time], first: Int, last: Int) -> List<Text> {
-  Set.of(model_joined(lines.flat_map(line => model_pieces(line, away))))
-    .keys()
-    .sorted()
+fn model_list(lines: [Line], away: [Time]) -> List<(Int, Int)> {
+  Set.of(model_joined(lines.flat_map(line => model_pieces(line, away)))).keys().sorted()
+}
+
+fn texts_in_span(shifts: [(Int, Int)], first: Int, last: Int) -> List<Text> {
+  shifts
     .filter(((start, end)) => end > first * 1440 and start < (last + 1) * 1440)
     .map(((start, end)) => model_text(start, end))
+}
+
+fn model_shifts(lines: [Line], away: [Time], first: Int, last: Int) -> List<Text> {
+  texts_in_span(model_list(lines, away), first, last)
 }
 
 test "the printed shifts are the model's" (lines: [Line; 2], time_away: Time?, edges: (At, At)) {
@@ -381,6 +387,36 @@ test "the printed shifts are the model's" (lines: [Line; 2], time_away: Time?, e
 
   expect shifts_in(file.written(), date_text(first), date_text(last))
     == model_shifts(lines, away, first, last)
+}
+
+// These crowd into four days, and begin and end within a minute of the same four times. So they
+// often touch or just miss, and many runs last about 24 hours.
+type OneOfFour = Int where 0 <= it < 4
+data CrowdedTime { quarter: OneOfFour, is_late: Bool }
+data CrowdedShift { day: OneOfFour, start: CrowdedTime, end: CrowdedTime }
+
+fn CrowdedTime.time(self) -> ModelTime {
+  ModelTime { hour: @quarter * 6, past: if @is_late { 1 } else { 0 } }
+}
+
+fn CrowdedShift.line(self) -> Line {
+  days: Days = :dates((@day + 3, @day + 3), [])
+  offered = Time { days, hours: :twenty_four_hour(@start.time(), @end.time()) }
+  Line { offered, exclusions: [] }
+}
+
+test "crowded shifts are joined as the model's are, in every span" (shifts: [CrowdedShift; 6]) {
+  lines = shifts.map(shift => shift.line())
+  var file = File {}
+  for line in lines { file = file.with_phrase("Ana", line) }
+
+  listed = model_list(lines, [])
+  for first in 2..=7 {
+    for last in first..=7 {
+      expect shifts_in(file.written(), date_text(first), date_text(last))
+        == texts_in_span(listed, first, last)
+    }
+  }
 }
 
 // Each row is one volunteer's name, in three spellings. Rows that begin alike are different people.

@@ -18,6 +18,20 @@ END
 expect_count "alternate Mondays" $(((3651694 + 13) / 14)) "$(grep -c '22:00 to Tue' out)"
 expect_count "last Tuesdays" $((9998 * 12)) "$(grep -c '09:00 to 12:00' out)"
 
+# Each of Ana's nights is joined, from the one before the span. Ben's one run lasts for all of it.
+cat > crew.txt <<'END'
+Ana: every day, 10pm to midnight
+Ana: every day, 00:00 to 6am
+Ben: every day, all day
+END
+(
+  ulimit -t 60
+  counts=$("$PROGRAM" crew.txt --from 0001-01-01 --to 9998-12-31 |
+    awk '/22:00 to .* 06:00$/ { nights++ } /00:00 to 24:00$/ { days++ } END { print nights, days }')
+  expect_count "joined nights" $((3651694 + 1)) "${counts% *}"
+  expect_count "days on call" 3651694 "${counts#* }"
+)
+
 # Of the 53 Fridays in 2027, three are holidays and two are in the fortnight away.
 awk 'BEGIN {
   print "the holidays = every December 24 through January 1"
