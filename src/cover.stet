@@ -1,6 +1,7 @@
 // Who's on, and how many are needed, all through a span.
 import ./intervals { Interval, any_covers }
-import ./schedule { Need, Schedule, Span }
+import ./runs { listed_shifts }
+import ./schedule { AskedSpan, Need, Schedule, Span }
 import ./sweep { Sweep, are_rising, is_on }
 
 // Some time in which nothing changes. The people are positions in the list of volunteers.
@@ -159,11 +160,16 @@ pub Cover is Iterator {
 
 // I'm counted at a minute, once, exactly when the list for any span that has it gives me a shift
 // then.
-pub proof fn the_cover_agrees_with_the_list(schedule: Schedule, span: Span, who: Int, minute: Int) {
+pub proof fn the_cover_agrees_with_the_list(
+  schedule: Schedule,
+  span: AskedSpan,
+  who: Int,
+  minute: Int,
+) {
   require 0 <= who < schedule.volunteers.size and span.covers(minute)
 
   claim people_at(schedule, minute).has(who)
-    == any_covers(schedule.volunteers[who].shifts(span), minute)
+    == any_covers(listed_shifts(schedule.volunteers[who], span), minute)
 
   // The people are volunteers, in the list's order, and none is there twice.
   claim every person in people_at(schedule, minute) { 0 <= person < schedule.volunteers.size }

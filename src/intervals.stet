@@ -10,6 +10,10 @@ Interval is Ordered
 
 pub spec fn Interval.covers(self, minute: Int) -> Bool { @start <= minute < @end }
 
+pub spec fn Interval.contains(self, other: Interval) -> Bool {
+  @start <= other.start and other.end <= @end
+}
+
 pub spec fn any_covers(intervals: [Interval], minute: Int) -> Bool {
   any interval in intervals { interval.covers(minute) }
 }

@@ -75,6 +75,11 @@ spec fn Phrase.has_shift(self, shift: Interval) -> Bool {
   any day: SpanOrEve { @shifts_on(day).has(shift) }
 }
 
+// The shift is one that a line gives, before any joining.
+pub spec fn Volunteer.has_shift(self, shift: Interval) -> Bool {
+  any phrase in @phrases { phrase.also_excluding(@away).has_shift(shift) }
+}
+
 pub spec fn Volunteer.is_available(self, minute: Int) -> Bool {
   not any_slot_covers(@away, minute) and any phrase in @phrases { phrase.covers(minute) }
 }
@@ -217,10 +222,10 @@ pub fn Volunteer.shifts(self, span: Span) -> List<Interval> {
 
   // The span only picks from shifts that don't depend on it.
   claim every shift: Interval {
-    result.has(shift)
-      == (shift.overlaps(span.interval())
-        and any phrase in @phrases { phrase.also_excluding(@away).has_shift(shift) })
+    result.has(shift) == (shift.overlaps(span.interval()) and @has_shift(shift))
   }
+
+  claim every shift in result { shift.end - shift.start <= minutes_per_day }
 
   claim are_in_order(result)
 
