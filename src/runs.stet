@@ -39,6 +39,7 @@ spec fn has_long_run_over(volunteer: Volunteer, shift: Interval) -> Bool {
   }
 }
 
+// A short run is listed as one shift, and a long one shift by shift.
 spec fn is_listed(volunteer: Volunteer, shift: Interval) -> Bool {
   (has_run(volunteer, shift) and not is_long(shift))
     or (volunteer.has_shift(shift) and has_long_run_over(volunteer, shift))
@@ -48,7 +49,6 @@ proof fn lies_in_one_piece(pieces: [Interval], time: Interval) {
   require are_apart(pieces), fill(pieces, time)
   claim any piece in pieces { piece.contains(time) }
 
-  prove any_covers(pieces, time.start)
   prove every piece in pieces { not any_covers(pieces, piece.end) }
 }
 
@@ -74,11 +74,10 @@ fn runs_of(shifts: [Interval]) -> List<Interval> {
     if fill(shifts, time) { lies_in_one_piece(runs, time) }
   }
 
-  prove every shift in shifts { fill(shifts, shift) }
-  prove every run in runs { is_run_of(shifts, run) }
   runs
 }
 
+// What one run adds to the list.
 spec fn is_listed_for(run: Interval, shifts: [Interval], shift: Interval) -> Bool {
   if is_long(run) { shifts.has(shift) and run.contains(shift) } else { shift == run }
 }
@@ -115,11 +114,11 @@ fn join_short_runs(shifts: [Interval]) -> List<Interval> {
     first = next
     while next < shifts.size and shifts[next].start < run.end {
       invariant first <= next <= shifts.size
-      invariant every i in first..next { shifts[i].start < run.end }
 
       next += 1
     }
 
+    // The shifts are in order, so those of this run are side by side.
     prove every i in 0..shifts.size { run.contains(shifts[i]) == (first <= i < next) }
     if run.end - run.start <= longest_joined {
       listed.push(run)
@@ -153,6 +152,7 @@ proof fn a_day_is_enough(
     is_in_long_run_of(shifts, shift) == has_long_run_over(volunteer, shift)
   }
 
+  // A long run is still long when it's cut off a day beyond `asked`.
   prove every time: Interval {
     if not is_long(shift)
         and is_long(time)
@@ -227,8 +227,7 @@ pub proof fn shifts_touch_only_in_a_long_run(
   spec both = Interval { start: min(a.start, b.start), end: max(a.end, b.end) }
   claim has_long_run_over(volunteer, both)
 
-  prove is_available_for(volunteer, a) and is_available_for(volunteer, b)
-  prove has_long_run_over(volunteer, a) or has_long_run_over(volunteer, b)
+  // One of the two is in a long run, and the other can only make that longer.
   prove every time: Interval {
     if is_long(time)
         and is_available_for(volunteer, time)

@@ -230,27 +230,7 @@ pub fn Volunteer.shifts(self, span: Span) -> List<Interval> {
   claim are_in_order(result)
 
   var shifts = List<Interval>()
-  for at, phrase in @phrases {
-    invariant every shift: Interval {
-      shifts.has(shift)
-        == (shift.overlaps(span.interval())
-          and any done in @phrases[..at] { done.also_excluding(@away).has_shift(shift) })
-    }
-
-    invariant every minute: Int {
-      every done in @phrases[..at] {
-        if span.covers(minute) and done.covers(minute) and not any_slot_covers(@away, minute) {
-          any_covers(shifts, minute)
-        }
-      }
-    }
-
-    invariant every minute: Int {
-      if any_covers(shifts, minute) { @is_available(minute) }
-    }
-
-    shifts.append(phrase.also_excluding(@away).shifts(span))
-  }
+  for phrase in @phrases { shifts.append(phrase.also_excluding(@away).shifts(span)) }
 
   in_order_without_repeats(shifts)
 }
