@@ -229,7 +229,10 @@ don't panic. Indexes and arithmetic that aren't proved safe are checked at run t
 Once the phrases have been read, these hold for any volunteer and span:
 
 - Every minute of the span that was offered, and isn't excluded or away, is in a shift, and no shift
-  has a minute that wasn't offered or that's excluded or away.
+  has a minute that wasn't offered or that's excluded or away. So joining never bridges a break.
+- A run of 24 hours or less is listed as one shift, from its first minute to its last. A longer run
+  is listed as the shifts that its lines give, and nothing else is listed.
+- Two listed shifts overlap or touch only if their run is longer than 24 hours.
 - What's left of a day's hours is split only where time was taken out.
 - The span only chooses the shifts that have a minute in it, and never changes one.
 - The shifts are in order, and none is there twice.
@@ -288,7 +291,7 @@ that the right lines are refused, or that a name such as `the holidays` finds it
 
 | What | How |
 |-|-|
-| What a phrase means, and the layout of the list | Generated files are run through the command, and the output is compared with a slow model's. They have several volunteers, every form of days, `starting` and `ending`, `and` lists, named days, both clocks and `away` lines. Their dates are all from December 2027 to March 2028, and examples cover other years. |
+| What a phrase means, and the layout of the list | Generated files are run through the command, and the output is compared with a slow model's. They have several volunteers, every form of days, `starting` and `ending`, `and` lists, named days, both clocks and `away` lines. Their dates are all from December 2027 to March 2028, and examples cover other years. Shifts that are crowded into four days are compared with the model in every span around them. |
 | The lines of `--cover` and `--gaps`, and the total | The same kind of files, with needs, are compared with a model that marks every minute. Examples cover the span's edges, handovers and a missing `need` line. |
 | Which lines are needs, and their numbers | Examples. |
 | Which lines are refused | Examples of each refusal. Pairs of times on both clocks, and weekly "Friday night" exclusions, are compared with the rules above. Leaving off an am or pm never makes hours longer, unless both times are then HH:MM. |
