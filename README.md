@@ -221,8 +221,12 @@ become a volunteer. `Needham` is still a name.
 
 ## What's proved, and what's tested
 
-The proofs start from std's calendar and its splitting of text into lines, and are about runs that
-don't panic. Indexes and arithmetic that aren't proved safe are checked at run time.
+The proofs trust Stet's own calendar and its splitting of text into lines. They don't rule out a
+crash: indexes and arithmetic that aren't proved safe are checked as the program runs.
+
+They also stop short of the output. The code that prints is proved to be handed just what was read and
+the span that was asked for, or the gaps found in them. That it then shows every volunteer, shift,
+stretch and gap, with the right text and total, is only tested.
 
 ### Proved about shifts
 
@@ -236,14 +240,12 @@ Once the phrases have been read, these hold for any volunteer and span:
 - What's left of a day's hours is split only where time was taken out.
 - The span only chooses the shifts that have a minute in it, and never changes one.
 - The shifts are in order, and none is there twice.
-- No pattern has a day before its first date or after its last.
+- Days such as `every Friday` never come before their first date or after their last.
 - Alternate weeks are on for the first week and off for the second, and then repeat every 14 days.
 - A month's last Tuesday is the one whose next Tuesday is in another month, and its third has just
   two before it. The same goes for the other weekdays and counts.
 - A yearly range, such as December 24 through January 1, has every day from its first date until its
   last date next comes, across New Year's too, and no other day.
-
-These stop at the list of shifts. Turning that list into text and printing it is only tested.
 
 ### Proved about the cover and the gaps
 
@@ -258,34 +260,33 @@ Once the phrases have been read, these hold for any volunteers, needs and span:
   right `need` and `have`, and no other minute is in any.
 - The gaps are in order, and two of them touch only if `need` or `have` differs.
 - A minute has the same need and people in every span that has it.
-- The gaps that are passed on to be printed are those that were found. The exit code is then 4 just
-  when there are some and the printing reported no failure. A file with no needs is never searched
-  for gaps.
-
-These stop at the stretches and the gaps. Leaving out the idle stretches, adding up the total, and
-turning it all into text and printing it are only tested.
+- A file with no needs is never searched for gaps.
 
 ### Proved about reading the file
 
-- Every line is looked at. One with anything but spaces before its comment is either read as a
-  phrase, time away, a need or a definition, or is refused.
-- A line is accepted only if no word is left over at its end.
-- Once the file has been read, each `away` line is checked for "Friday night" against all of that
-  volunteer's hours, wherever they're written.
-- The file is rejected if any line is refused, and only then. Then no list, cover or gaps are
-  printed, and the exit code is 1.
-- A date that's read among some days, such as one after `starting` or `ending`, becomes the first or
-  last date of one of their patterns.
-- The days, hours and exclusions that are read stay in their phrase, and a definition has all the
-  days that it lists.
-- Each phrase or time away that's read goes to the volunteer that its line names, and to nobody
-  else, and no later line removes it.
+- Every line is looked at. One with anything but spaces before its comment is either refused, or read
+  as hours, time away, a need or a name for some days.
+- A line is accepted only if none of the words found in it is left over at its end.
+- The file is rejected if any line is refused, and only then.
+- A date that's read, such as one after `starting` or `ending`, is kept as a first or last day.
+- The days, hours and exclusions that are read stay in their phrase, and a name for some days has all
+  the days that it lists.
+- Hours and time away are kept under the name found on their line, and no other, and no later line
+  removes them.
 - Every need that's read is kept, with its number and its phrase, and there are no others.
-- The list, the cover and the gaps are made from just what was read, with the span that was asked
-  for. The exit code is 0 only if the printing reported no failure, and is 3 if it reported one.
+- Each `away` line is put through the "Friday night" check with all of that volunteer's lines, above
+  it and below. What that check notices is only tested.
 
-They don't say that words are read rightly, that every weekday in a list is kept,
-that the right lines are refused, or that a name such as `the holidays` finds its days.
+These say that what's read is kept, and not that it's read rightly. It's only tested that a line's
+name and all of its words are found, that they get the right meaning, that every weekday in a list is
+kept, that a name such as `the holidays` finds its days, and that the right lines are refused.
+
+### Proved about the exit code
+
+- If the file is rejected, no list, cover or gaps are printed, and the exit code is 1.
+- If printing the list, the cover or the gaps reports a failure, it's 3.
+- Once the file is accepted, it's 4 just when gaps were found and printed. It's 0 just when the list
+  or the cover was printed, or `--gaps` found none and its answer was printed.
 
 ### Only tested
 
@@ -296,6 +297,6 @@ that the right lines are refused, or that a name such as `the holidays` finds it
 | Which lines are needs, and their numbers | Examples. |
 | Which lines are refused | Examples of each refusal. Pairs of times on both clocks, and weekly "Friday night" exclusions, are compared with the rules above. Leaving off an am or pm never makes hours longer, unless both times are then HH:MM. |
 | Splitting a line into words | Generated text, of which only the spaces may be lost. |
-| Which names are the same volunteer or the same days | Examples, and respelled names. |
+| Which names are the same volunteer or the same days, and how a name is shown | Examples, and respelled names. |
 | Showing each mistake, with carets at its spot | Examples, and garbled phrases. |
 | The widest span, a large file, a year's cover and gaps for 1,000 volunteers, and a full disk | Scripts that run the built program. |
