@@ -198,6 +198,31 @@ test "a slip in a need's name is refused, and doesn't fill the gap" with scenari
   })
 }
 
+// The file gets just one error, at a place such as "3:1", and no list, cover or gaps.
+fn expect_refused_at(place: Str, crew: Str) {
+  with_file(crew, () => {
+    for option in ["", " --cover", " --gaps"] {
+      ended = run_command("- {one_week}{option}", input: crew)
+      expect ended.exit_code == 1 and ended.stdout.is_empty()
+      expect ended.stderr.starts_with("-:{place}: ") and ended.stderr.lines().size == 3
+    }
+  })
+}
+
+test "`away` before the colon doesn't make a volunteer" with scenarios {
+  crew = """
+    need 1: every Friday, 6pm to 10pm
+    Ana: every Friday, 6pm to 10pm
+    Ana away: 2027-01-08, all day
+    """
+  expect_refused_at("3:1", crew)
+}
+
+test "a mistyped comment or need doesn't fill the gap" with scenarios {
+  slip = each("// Ana", "We need 2", "Needed 2")
+  expect_refused_at("2:1", "need 1: every Friday, 10pm to 6am\n{slip}: every Friday, 10pm to 6am\n")
+}
+
 test "every wrong line is shown, however many there are" with scenarios {
   with_file("Ana: every day, all day\nBen: someday\n".repeat(200), () => {
     ended = run_command("crew.txt {one_week}")
