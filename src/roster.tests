@@ -96,6 +96,61 @@ test "a name may end in a digit, and is one person only if its words are the sam
   expect read_roster(file).volunteers.map(v => v.name) == names
 }
 
+// Names are drawn from these words and marks. Each says whether it makes the name a slip.
+table NameWord | written: Str     | is_slip: Bool {
+  ana          | "Ana"            | false
+  emile        | "Émile"          | false
+  misaki       | "美咲"           | false
+  needham      | "Needham"        | false
+  hathaway     | "Hathaway"       | false
+  kneeded      | "Kneeded"        | false
+  accented     | "Awaý"           | false
+  hidden_break | "Hath\u{ad}away" | false
+  need         | "need"           | true
+  needs        | "Needs"          | true
+  needed       | "Needed"         | true
+  away         | "away"           | true
+  hidden_away  | "aw\u{200b}ay"   | true
+}
+
+table NameMark | written: Str | may_begin: Bool | may_follow: Bool {
+  space        | " "          | true            | true
+  no_break     | "\u{a0}"     | true            | true
+  digit        | "2"          | true            | true
+  arabic_digit | "٣"          | true            | true
+  slashes      | "// "        | false           | true
+  dash         | "-"          | false           | true
+  quoted       | "> "         | false           | true
+  bracket      | " ("         | false           | true
+  apostrophe   | "’"          | false           | true
+  underscore   | "_"          | false           | true
+  bullet       | "• "         | false           | true
+  semicolon    | ";"          | false           | false
+}
+
+// Each line that's accepted puts somebody on, so it has to be under a person's name.
+test "a name makes a volunteer just if no part of it is a slip" (
+  lead: NameMark?,
+  others: List<(NameMark, NameWord)>,
+) {
+  for first in NameWord.all {
+    var typed = "{lead?.written else ""}{first.written}"
+    for (mark, word) in others { typed.add("{mark.written}{word.written}") }
+    is_person = (lead?.may_begin else true)
+      and not first.is_slip
+      and others.all(((mark, word)) => mark.may_follow and not word.is_slip)
+
+    for name in respellings(typed) {
+      line = "{name}: every day, all day"
+      if is_person {
+        expect read_roster(line).volunteers.size == 1
+      } else {
+        expect mistakes_in(line).starts_with("1 [{unicode.trim(name)}] ")
+      }
+    }
+  }
+}
+
 test "a stray = in a phrase is pointed to, and doesn't make it a definition" {
   expect mistakes_in("Ana: every Friday = all day").starts_with("1 [=] expected a comma")
 }
