@@ -1,13 +1,12 @@
 # Notes
 
 ## Open questions
-- **Should `Needed 2:` be refused too?** A letter follows `need` there, so the line is a volunteer's,
-  as `Needham`'s is. It may be a slip, though, and could hide a gap as `need2:` did.
+None.
 
 The owner has settled six earlier questions, all as built, and README.md gives each under "Limits".
 Shifts are listed whole, exclusions go by calendar days, there's no time zone, "Friday night" is
 noticed by weekdays, `10:00 to 02:00` is 16 hours, and `O'Neil` and `O’Neil` are two volunteers.
-A seventh was settled the other way: `need2:` and `need-2:` are refused.
+Two more were settled the other way: `need2:`, `need-2:` and `Needed 2:` are refused.
 
 ## What must always hold
 1. Every minute that I offered, and didn't exclude, is in one of my shifts.
@@ -26,6 +25,8 @@ A seventh was settled the other way: `need2:` and `need-2:` are refused.
 11. Joining never bridges a break. Every minute of a joined shift is one that I offered and didn't
     exclude.
 12. Two of my listed shifts overlap or touch only if their run is longer than 24 hours.
+13. A line that's refused never reaches a list, the cover or the gaps.
+14. The checks for slips only refuse. They never change the answer for a file that's accepted.
 
 ## Other rules
 - Names that differ only in case, invisible characters or the amount of space around their words are
@@ -33,6 +34,8 @@ A seventh was settled the other way: `need2:` and `need-2:` are refused.
   the same way.
 - A name can't contain `:`, `=` or `#`. If it ends in a digit, a date after it needs a space after
   the colon, or the two look like a time.
+- A volunteer's name is checked as names are compared, so the Greek question mark counts as the `;`
+  that it looks like. A digit is a decimal one, so a name can't begin with `½` or `Ⅳ`.
 - Volunteers are listed in the order that they first appear, with "no shifts" if the span has none.
 - A run's length is on the wall clock, and takes in its shifts outside the span. So the span never
   decides what's joined (rule 5).

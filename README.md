@@ -140,6 +140,13 @@ There are four kinds of line:
 | `need NUMBER: DAYS, HOURS` | Asks for that many volunteers, as "Needs" explains below. |
 | `the WORD = DAYS, DAYS, ...` | Names some days, for the lines below. |
 
+### Names
+
+A volunteer's name begins with a letter or a digit, of any script. It can't contain `;`, which
+separates names in `--cover`, or the word `need`, `needs`, `needed` or `away`. So `// Ana:`,
+`We need 2:` and `Ana away:` are wrong lines, and don't put anyone on. A word is a whole run of
+letters, so `Needham` and `Hathaway` are names. Case and invisible characters don't matter.
+
 ### Days
 
 | Write | For |
@@ -216,6 +223,8 @@ become a volunteer. `Needham` is still a name.
   `every December 24, 10pm to 6am, except every December 24 from 2am to 3am`, the exclusion removes
   nothing and gets no error.
 - `10:00 to 02:00` is on the 24-hour clock, so it's 16 hours. For four, write `10am to 2pm`.
+- Any slip in a name that "Names" doesn't rule out makes a volunteer, who's counted as on. So do
+  `Ana off: 2027-01-08, all day`, `Wanted 2:`, and hours under `Anna:` that were meant for Ana.
 - `O'Neil` and `O’Neil` are two volunteers, and so are Turkish `Işık` and `IŞIK`. One's time away
   doesn't apply to the other.
 

@@ -49,8 +49,7 @@ test "any other name that begins with the word `need` or `needs` is a wrong line
 }
 
 test "a name that only has those letters is still a volunteer's" {
-  name =
-    each("Needham", "Needham 2", "Sam Need", "Needs\u{200b}on", "Needé", "Need美", "Nee", "2need")
+  name = each("Needham", "Needham 2", "Needs\u{200b}on", "Needé", "Need美", "Nee")
   schedule = read_roster("{name}: every day, all day")
   expect schedule.needs.is_empty() and schedule.volunteers.map(v => v.name) == [name]
 }

@@ -1,6 +1,7 @@
 // Reads a file of phrases.
 import unicode
 import ./calendar { Ordinal }
+import ./names { check_name }
 import ./read_days { NamedDays, read_definition }
 import ./read_need { is_meant_as_need, read_need }
 import ./read_phrase { read_away, read_phrase }
@@ -135,11 +136,16 @@ fn Roster.add_phrase(edit self, line: Str, whole_line: Str, number: Int) {
 
   claim if (old self).knows_away_lines() { @knows_away_lines() }
 
+  // Nobody is given hours under a name that's refused.
+  claim before read_offer(_, _) { check_name(name_part(line) else "", _) returned _ }
+
   before_colon = name_part(line) else ""
   key = name_key(before_colon)
   if key.is_empty() {
     fail Words(line).peek().mistake("expected a name and a colon, such as `Ana:`")
   }
+
+  check_name(before_colon, name_spot(before_colon))
 
   var words = Words(line, skipped: "{before_colon}:")
   if words.eat("away") {
