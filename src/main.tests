@@ -223,6 +223,37 @@ test "a mistyped comment or need doesn't fill the gap" with scenarios {
   expect_refused_at("2:1", "need 1: every Friday, 10pm to 6am\n{slip}: every Friday, 10pm to 6am\n")
 }
 
+test "a weekend away isn't taken for three nights" with scenarios {
+  crew = """
+    need 1: every Saturday, 9am to 5pm
+    Ana: every Saturday, 9am to 5pm
+    Ana: away 2027-01-08 through 2027-01-10 from 6pm to 9am
+    """
+  expect_refused_at("3:22", crew)
+}
+
+test "hours repeat over a range that's named or offered, or if they end by midnight"
+    with scenarios {
+  crew = """
+    the visit = 2027-01-08 through 2027-01-09
+    Ana: every Friday through Sunday, 8am to 8pm
+    Ana: away the visit from 6pm to 9am
+    Ben: 2027-01-05 through 2027-01-06, 10pm to 6am
+    Ben: away 2027-01-04 through 2027-01-05 from 6pm to midnight
+    """
+  listed = """
+    Ana
+      Fri 2027-01-08 08:00 to 18:00
+      Sat 2027-01-09 09:00 to 18:00
+      Sun 2027-01-10 09:00 to 20:00
+
+    Ben
+      Wed 2027-01-06 00:00 to 06:00
+      Wed 2027-01-06 22:00 to Thu 2027-01-07 06:00
+    """
+  expect_week(crew, listed)
+}
+
 test "every wrong line is shown, however many there are" with scenarios {
   with_file("Ana: every day, all day\nBen: someday\n".repeat(200), () => {
     ended = run_command("crew.txt {one_week}")
