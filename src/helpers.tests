@@ -19,6 +19,15 @@ pub fn mistakes_in(file: [u8]) -> Text {
   ""
 }
 
+// Returns, for each mistake in a file, the rest of its line from the spot that it points to.
+pub fn refused_from(file: [u8]) -> List<Text> {
+  _ = read_roster(file) catch Rejected(rejected) {
+    return rejected.mistakes.map(found => Text(found.line[found.mistake.spot.start..]))
+  }
+
+  []
+}
+
 // Describes the mistake in one volunteer's phrase.
 pub fn refusal(phrase: Str) -> Text { mistakes_in("Ana: {phrase}").trim_prefix("1 ") }
 

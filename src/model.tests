@@ -1,7 +1,7 @@
 // Writes generated phrases out as text, and compares their printed shifts with a slow model's. The
 // model has its own calendar, marks the minutes one by one, and calls none of the program's code.
 import server/scenarios { CommandResult, run_command }
-import ./helpers { mistakes_in, shifts_in }
+import ./helpers { mistakes_in, refused_from, shifts_in }
 import ./main
 
 const weekday_names = ["Monday", "Tuesday", "Wednesday", "Thursday", "Friday", "Saturday", "Sunday"]
@@ -246,6 +246,12 @@ fn Time.as_exclusion(self, edit definitions: Definitions) -> Text {
   written.trim_prefix("every day from ")
 }
 
+// As time off, this could mean each night or one long stretch.
+fn Time.is_range_of_nights(self) -> Bool {
+  var definitions: Definitions = []
+  @days.written(edit definitions).contains(" through ") and @hours.on(0).1 > 1440
+}
+
 fn Line.written(self, edit definitions: Definitions) -> Text {
   var written = "{@offered.days.written(edit definitions)}, {@offered.hours.written()}"
   for exclusion in @exclusions {
@@ -387,6 +393,38 @@ test "the printed shifts are the model's" (lines: [Line; 2], time_away: Time?, e
 
   expect shifts_in(file.written(), date_text(first), date_text(last))
     == model_shifts(lines, away, first, last)
+}
+
+// What may stand before and after an exclusion. The other days on the line have words that the
+// exclusion mustn't be blamed for.
+const exclusion_places = [
+  ("Ana: every day, all day, except ", ""),
+  ("need 2: every day, all day, except ", " # a note"),
+  ("Ana: every Mon through Fri ending 2028-03-01, all day, except ", ", except Mon through Tue"),
+  ("Ana: every day, all day, except Mon through Tue, except ", ", except Mon from 11pm to 1am"),
+]
+
+// Returns the text from the first of these words on.
+fn from_word(word: Str, text: Str) -> Text {
+  text[(text.find_bytes(word) else panic("the text has the word"))..]
+}
+
+test "time off is refused just if it can be read in two ways" (time_off: Time) {
+  var definitions: Definitions = []
+  away = time_off.as_time_off(edit definitions)
+  expect refused_from(
+    File { definitions, lines: "Ana: every day, all day\nAna: away {away}" }.written()
+  ) == if time_off.is_range_of_nights() { [from_word("through", away)] } else { [] }
+
+  exclusion = time_off.as_exclusion(edit definitions)
+  for (before, after) in exclusion_places {
+    refused = refused_from(File { definitions, lines: "{before}{exclusion}{after}" }.written())
+    if time_off.is_range_of_nights() {
+      expect refused == [from_word("through", exclusion) + after]
+    } else {
+      expect refused.is_empty()
+    }
+  }
 }
 
 // These crowd into four days, and begin and end within a minute of the same four times. So they
