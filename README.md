@@ -209,6 +209,7 @@ become a volunteer. `Needham` is still a name.
 | `every second Friday` | Alternate weeks, or a day of the month. |
 | `Monday through Monday`, `May 1 through May 1` | One day, or all of them. |
 | `1/8/2027` | January or August. |
+| `away` or `except` with both `through` and hours that go past midnight, as in `away 2027-01-08 through 2027-01-10 from 6pm to 9am` | Each night, or one stretch. For each night, use `and` or named days. For one stretch, exclude the first evening, the whole days and the last morning separately. |
 | `except Friday from 2am to 3am`, on Friday's overnight shift | Friday morning, or "Friday night". This is noticed when the weekdays alone show that the exclusion misses the shift. Otherwise the calendar day is used. |
 
 ## Limits
@@ -217,6 +218,9 @@ become a volunteer. `Needham` is still a name.
   shift that crosses between them.
 - Exclusions go by calendar days. Excluding Friday leaves the hours after midnight of Friday's
   overnight shift.
+- Hours that are accepted with a range of days repeat on each day. So
+  `2027-01-08 through 2027-01-09, 10pm to 6am` offers two nights, and
+  `away 2027-01-08 through 2027-01-10 from 9am to 5pm` leaves the nights between those days.
 - There's no time zone. 10pm to 6am is eight hours even on a night when the clocks change, and a time
   that they skip or repeat is treated like any other.
 - "Friday night" is noticed by weekdays, and not by dates. In

@@ -252,10 +252,16 @@ fn Time.is_range_of_nights(self) -> Bool {
   @days.written(edit definitions).contains(" through ") and @hours.on(0).1 > 1440
 }
 
+// Time off that would be refused is written with a name for its days, as the error says to.
+fn Time.named_if(self, is_refused: Bool) -> Time {
+  if is_refused { Time { ..self, days: :named(@days, []) } } else { self }
+}
+
 fn Line.written(self, edit definitions: Definitions) -> Text {
   var written = "{@offered.days.written(edit definitions)}, {@offered.hours.written()}"
   for exclusion in @exclusions {
-    written.add(", except {exclusion.as_exclusion(edit definitions)}")
+    reworded = exclusion.named_if(exclusion.is_range_of_nights())
+    written.add(", except {reworded.as_exclusion(edit definitions)}")
   }
 
   written
@@ -271,7 +277,7 @@ fn File.with_phrase(self, name: Str, line: Line) -> File {
 
 fn File.with_away(self, name: Str, time_off: Time) -> File {
   var definitions = @definitions
-  away = time_off.as_time_off(edit definitions)
+  away = time_off.named_if(time_off.is_range_of_nights()).as_time_off(edit definitions)
   File { definitions, lines: "{@lines}{name}: away {away}\n" }
 }
 
@@ -412,9 +418,9 @@ fn from_word(word: Str, text: Str) -> Text {
 test "time off is refused just if it can be read in two ways" (time_off: Time) {
   var definitions: Definitions = []
   away = time_off.as_time_off(edit definitions)
-  expect refused_from(
-    File { definitions, lines: "Ana: every day, all day\nAna: away {away}" }.written()
-  ) == if time_off.is_range_of_nights() { [from_word("through", away)] } else { [] }
+  file = File { definitions, lines: "Ana: every day, all day\nAna: away {away}" }
+  expect refused_from(file.written())
+    == if time_off.is_range_of_nights() { [from_word("through", away)] } else { [] }
 
   exclusion = time_off.as_exclusion(edit definitions)
   for (before, after) in exclusion_places {

@@ -1,5 +1,6 @@
 // Reads what follows a volunteer's name.
 import ./calendar { Pattern }
+import ./intervals { minutes_per_day }
 import ./read_days { NamedDays, looks_like_date, read_days, read_excluded_days, weekday_named }
 import ./read_hours { read_hours }
 import ./schedule { Hours, Phrase, Slot, all_day }
@@ -15,6 +16,23 @@ fn looks_like_time(word: Word) -> Bool {
 fn read_hours_of_days(edit words: Words) -> Hours {
   if looks_like_time(words.peek()) { fail words.peek().unexpected("`from` before the hours") }
   if words.eat("from") { read_hours(edit words) } else { all_day }
+}
+
+// People say "Friday through Sunday from 6pm to 9am" of a whole weekend, as well as of three
+// nights.
+fn check_range_of_nights(clause: [Word], hours: Hours) {
+  if hours.end <= minutes_per_day { return }
+
+  for at in 1..clause.size {
+    // After `the`, it's a name for some days.
+    if clause[at].text == "through" and clause[at - 1].text != "the" {
+      fail clause[at].mistake(
+        "with hours that go past midnight, this could be each night or one stretch: "
+          + "for each night, use `and` or named days; for one stretch, "
+          + "exclude the first evening, the whole days and the last morning separately"
+      )
+    }
+  }
 }
 
 // Reads "2am to 3am", "Saturday" or "Saturday from 2am to 3am".
@@ -48,8 +66,12 @@ pub fn read_away(edit words: Words, named: NamedDays) -> Slot {
     every read_hours returned hours { result.hours == hours }
   }
 
+  claim if succeeds { check_range_of_nights(_, result.hours) returned _ }
+
+  clause = words.peek_clause()
   days = read_days(edit words, named)
   hours = read_hours_of_days(edit words)
+  check_range_of_nights(clause, hours)
   if not words.is_at("") { fail words.peek().unexpected("the end of the line") }
   Slot { days, hours }
 }
@@ -63,6 +85,10 @@ pub fn read_phrase(edit words: Words, named: NamedDays) -> Phrase {
 
   claim if succeeds {
     every exclusion in result.exclusions { check_small_hours(exclusion) returned _ }
+  }
+
+  claim if succeeds {
+    every exclusion in result.exclusions { check_range_of_nights(_, exclusion.hours) returned _ }
   }
 
   // What's offered was read, and whatever else was read is in an exclusion.
@@ -99,7 +125,9 @@ pub fn read_phrase(edit words: Words, named: NamedDays) -> Phrase {
 
     words.demand("except")
     first_word = words.peek()
+    clause = words.peek_clause()
     exclusion = read_exclusion(edit words, named)
+    check_range_of_nights(clause, exclusion.hours)
     check_small_hours(exclusion, offers, words.since(first_word))
     phrase.exclusions.push(exclusion)
   }

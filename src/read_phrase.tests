@@ -60,3 +60,36 @@ test "excluded hours may begin at noon, but not at midnight" {
 test "excluded hours that are joined by a dash aren't taken for a date" {
   expect refusal("every day, all day, except 2am-3am").starts_with("[2am-3am] expected a time")
 }
+
+test "a range of nights is refused with both of its meanings" {
+  days = each("Fri through Sun", "2027-01-08 through 2027-01-08", "every Dec 24 through Jan 1")
+  hours = each("6pm to 9am", "6pm to 12:01am", "8am to 8am next day")
+  expect refusal("every day, all day, except {days} from {hours}")
+    == "[through] with hours that go past midnight, this could be each night or one stretch: "
+      + "for each night, use `and` or named days; for one stretch, "
+      + "exclude the first evening, the whole days and the last morning separately"
+}
+
+test "a range may have hours that stop at midnight" {
+  hours = each(
+    "6pm to midnight",
+    "18:00 to 24:00",
+    "18:00 to 00:00",
+    "00:00 to 00:00 next day",
+    "all day",
+  )
+  expect refusal("every day, all day, except Fri through Sun from {hours}") == ""
+}
+
+test "one stretch can be excluded as the error says" {
+  file = "Ana: every day, 8am to 8pm, except 2027-01-08 from 6pm to midnight, except 2027-01-09, "
+    + "except 2027-01-10 from 00:00 to 9am"
+  expect shifts_in(file, "2027-01-08", "2027-01-10")
+    == ["Fri 2027-01-08 08:00 to 18:00", "Sun 2027-01-10 09:00 to 20:00"]
+}
+
+test "days that are named `through` aren't a range" {
+  file =
+    "the through = 2027-01-08\nAna: every Fri, 10pm to 6am, except the through from 11pm to 6am"
+  expect shifts_in(file, "2027-01-08", "2027-01-10") == ["Fri 2027-01-08 22:00 to 23:00"]
+}

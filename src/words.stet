@@ -82,6 +82,13 @@ pub fn Words.demand(edit self, fixed: Str) {
   }
 }
 
+// Returns the words up to the next comma or the end of the line, without consuming them.
+pub fn Words.peek_clause(self) -> List<Word> {
+  var ahead = copy self, clause = List<Word>()
+  while not ahead.is_at(",") and not ahead.is_at("") { clause.push(ahead.next()) }
+  clause
+}
+
 // Returns the spot of all that has been consumed, from `first` on.
 pub fn Words.since(self, first: Word) -> Spot { Spot { start: first.spot.start, end: @last_end } }
 
