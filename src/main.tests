@@ -254,6 +254,35 @@ test "hours repeat over a range that's named or offered, or if they end by midni
   expect_week(crew, listed)
 }
 
+test "a line's last date isn't taken as its exclusion's" with scenarios {
+  expect_refused_at("1:49", "Ana: every Friday, 10pm to 6am, except Saturday ending 2026-12-31\n")
+}
+
+test "names and dates that only look like slips are accepted" with scenarios {
+  crew = """
+    the classes = every Saturday ending 2027-01-31
+    Hathaway: every Friday, 10pm to 6am, except the classes
+    Needham: every Friday ending 2026-12-31, 10pm to 6am, except Saturday
+    2nd Street Crew: every Monday and Tuesday, 6pm to 9pm, except every other Monday starting 2026-12-21
+    Émile (driver): every Friday, 10pm to 6am, except Saturday ending 2027-01-31 from 2am to 3am
+    """
+  listed = """
+    Hathaway
+      Fri 2027-01-08 22:00 to 24:00
+
+    Needham
+      no shifts
+
+    2nd Street Crew
+      Tue 2027-01-05 18:00 to 21:00
+
+    Émile (driver)
+      Fri 2027-01-08 22:00 to Sat 2027-01-09 02:00
+      Sat 2027-01-09 03:00 to 06:00
+    """
+  expect_week(crew, listed)
+}
+
 test "every wrong line is shown, however many there are" with scenarios {
   with_file("Ana: every day, all day\nBen: someday\n".repeat(200), () => {
     ended = run_command("crew.txt {one_week}")
