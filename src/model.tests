@@ -252,6 +252,18 @@ fn Time.is_range_of_nights(self) -> Bool {
   @days.written(edit definitions).contains(" through ") and @hours.on(0).1 > 1440
 }
 
+// After `except`, dates that come last could limit the whole line. Returns the word before them.
+fn Time.loose_bound(self) -> Text? {
+  if @hours is not :whole_day { return none }
+
+  match @days {
+    :repeating(_, bounds) if bounds.starting is not none => "starting"
+    :repeating(_, bounds) if bounds.ending is not none => "ending"
+    :every_other(weeks) if weeks.ending is not none => "ending"
+    else => none
+  }
+}
+
 // Time off that would be refused is written with a name for its days, as the error says to.
 fn Time.named_if(self, is_refused: Bool) -> Time {
   if is_refused { Time { ..self, days: :named(@days, []) } } else { self }
@@ -427,6 +439,8 @@ test "time off is refused just if it can be read in two ways" (time_off: Time) {
     refused = refused_from(File { definitions, lines: "{before}{exclusion}{after}" }.written())
     if time_off.is_range_of_nights() {
       expect refused == [from_word("through", exclusion) + after]
+    } else if time_off.loose_bound() is some(word) {
+      expect refused == [from_word(word, exclusion) + after]
     } else {
       expect refused.is_empty()
     }
