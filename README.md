@@ -210,6 +210,7 @@ become a volunteer. `Needham` is still a name.
 | `Monday through Monday`, `May 1 through May 1` | One day, or all of them. |
 | `1/8/2027` | January or August. |
 | `away` or `except` with both `through` and hours that go past midnight, as in `away 2027-01-08 through 2027-01-10 from 6pm to 9am` | Each night, or one stretch. For each night, use `and` or named days. For one stretch, exclude the first evening, the whole days and the last morning separately. |
+| An `except` whose last words are `starting DATE` or `ending DATE`, other than the `starting` that `every other` requires | A limit on the line, or on the exclusion. To limit the line, put it after the line's own days. To limit the exclusion, use named days. It's accepted in time away, and before `from HOURS`. |
 | `except Friday from 2am to 3am`, on Friday's overnight shift | Friday morning, or "Friday night". This is noticed when the weekdays alone show that the exclusion misses the shift. Otherwise the calendar day is used. |
 
 ## Limits

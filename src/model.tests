@@ -272,7 +272,8 @@ fn Time.named_if(self, is_refused: Bool) -> Time {
 fn Line.written(self, edit definitions: Definitions) -> Text {
   var written = "{@offered.days.written(edit definitions)}, {@offered.hours.written()}"
   for exclusion in @exclusions {
-    reworded = exclusion.named_if(exclusion.is_range_of_nights())
+    reworded =
+      exclusion.named_if(exclusion.is_range_of_nights() or exclusion.loose_bound() is not none)
     written.add(", except {reworded.as_exclusion(edit definitions)}")
   }
 

@@ -35,6 +35,31 @@ fn check_range_of_nights(clause: [Word], hours: Hours) {
   }
 }
 
+fn ends_with_bound(clause: [Word], keyword: Str) -> Bool {
+  clause is [.., word, date] and word.text == keyword and looks_like_date(date)
+}
+
+// Finds the first word of the "starting DATE", "ending DATE" or both that end a clause. Alternate
+// weeks can't do without their `starting`, so that doesn't count.
+fn closing_bound(clause: [Word]) -> Word? {
+  is_alternate = clause is [first, second, ..] and first.text == "every" and second.text == "other"
+  var at = clause.size
+  if ends_with_bound(clause, "ending") { at -= 2 }
+  if ends_with_bound(clause[..at], "starting") and not is_alternate { at -= 2 }
+  clause.get(at)
+}
+
+// In "except Saturday ending 2026-12-31", the date may be meant for the whole line. If reading
+// stopped short of it, at `unread`, then that's the line's first mistake.
+fn check_closing_bound(clause: [Word], unread: Word) {
+  if closing_bound(clause) is some(word) and word.spot.start <= unread.spot.start {
+    fail word.mistake(
+      "this could limit the line or the exclusion: to limit the line, put it after the line's "
+        + "own days; to limit the exclusion, use named days"
+    )
+  }
+}
+
 // Reads "2am to 3am", "Saturday" or "Saturday from 2am to 3am".
 fn read_exclusion(edit words: Words, named: NamedDays) -> Slot {
   // The exclusion is just what was read.
@@ -128,6 +153,7 @@ pub fn read_phrase(edit words: Words, named: NamedDays) -> Phrase {
     clause = words.peek_clause()
     exclusion = read_exclusion(edit words, named)
     check_range_of_nights(clause, exclusion.hours)
+    check_closing_bound(clause, words.peek())
     check_small_hours(exclusion, offers, words.since(first_word))
     phrase.exclusions.push(exclusion)
   }

@@ -93,3 +93,29 @@ test "days that are named `through` aren't a range" {
     "the through = 2027-01-08\nAna: every Fri, 10pm to 6am, except the through from 11pm to 6am"
   expect shifts_in(file, "2027-01-08", "2027-01-10") == ["Fri 2027-01-08 22:00 to 23:00"]
 }
+
+test "an exclusion can't end with a first or last date" {
+  (exclusion, word) = each(
+    ("Saturday starting 2027-01-02", "starting"),
+    ("Saturday ENDING 2027-01-31", "ENDING"),
+    ("Saturday starting 2027-01-02 ending 2027-01-31", "starting"),
+    ("every other Saturday starting 2027-01-02 ending 2027-01-31", "ending"),
+    ("2027-01-09 ending 2027-01-31", "ending"),
+    ("2am to 3am starting 2027-01-02", "starting"),
+  )
+  expect refusal("every Friday, 10pm to 6am, except {exclusion}{each("", ", except Monday")}")
+    == "[{word}] this could limit the line or the exclusion: to limit the line, put it after the "
+      + "line's own days; to limit the exclusion, use named days"
+}
+
+test "an exclusion's dates are its own if hours follow them" {
+  expect friday_night("Saturday ending 2027-01-09 from all day")
+    == ["Fri 2027-01-08 22:00 to 24:00"]
+  expect friday_night("Saturday starting 2027-01-10 from 2am to 3am")
+    == ["Fri 2027-01-08 22:00 to Sat 2027-01-09 06:00"]
+}
+
+test "a stray word beside an exclusion's last date is the mistake" {
+  exclusion = each("Saturday only ending 2027-01-31", "Saturday ending 2027-01-31 only")
+  expect refusal("every day, all day, except {exclusion}").starts_with("[only] expected `, except`")
+}
