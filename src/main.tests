@@ -283,6 +283,16 @@ test "names and dates that only look like slips are accepted" with scenarios {
   expect_week(crew, listed)
 }
 
+test "\"Friday night\" is noticed on a shift that's joined from two lines" with scenarios {
+  crew = """
+    need 1: every Friday, 10pm to 6am
+    Chi: every Friday, 10pm to midnight
+    Chi: every Saturday, 00:00 to 6am
+    Chi: away 2027-01-08 from 2am to 6am
+    """
+  expect_refused_at("4:11", crew)
+}
+
 test "every wrong line is shown, however many there are" with scenarios {
   with_file("Ana: every day, all day\nBen: someday\n".repeat(200), () => {
     ended = run_command("crew.txt {one_week}")
