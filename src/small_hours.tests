@@ -122,6 +122,69 @@ test "an exclusion is refused just when it names the shift's day, and only meets
   }
 }
 
+// Returns each run of 24 hours or less, as the one line that would give it.
+fn short_runs(lines: [Weekly]) -> List<Weekly> {
+  on = Set.of(lines.flat_map(line => line.hours_of_week().keys()))
+  var runs = List<Weekly>()
+  for start in on {
+    if on.has((start - 1).floor_mod(7 * 24)) { continue }
+
+    var end = start
+    while on.has(end % (7 * 24)) { end += 1 }
+    if end - start <= 24 {
+      runs.push(Weekly { weekday: start / 24, start: start % 24, end: end % 24 })
+    }
+  }
+
+  runs
+}
+
+// Tries time away on every weekday, beside these lines.
+fn expect_checked_as_listed(lines: [Weekly], exclusions: Str = "") {
+  shifts = lines + short_runs(lines)
+  var file = lines.map(line => "Ana: every {line.day_text()}, {line.hours_text()}{exclusions}")
+  var expected = List<Text>()
+  for weekday in 0..7 {
+    for (start, end) in [(0, 1), (5, 7), (6, 12), (12, 19), (17, 5)] {
+      away = Weekly { weekday, start, end }
+      (as_written, a_day_later) =
+        (away.hours_of_week(), Weekly { ..away, weekday: weekday + 1 }.hours_of_week())
+      words = "every {away.day_text()} from {away.hours_text()}"
+      file.push("Ana: away {words}")
+      if shifts.any(
+        shift => shift.weekday == weekday and shift.hours_of_week().has_any(a_day_later)
+      ) and not shifts.any(shift => shift.hours_of_week().has_any(as_written)) {
+        expected.push("{file.size} [{words}] {advice}")
+      }
+    }
+  }
+
+  expect mistakes_in(file.join("\n")) == expected.join("\n")
+}
+
+// These lines crowd into three days and four times of day, so that they often join.
+type InWeek = Int where 0 <= it < 7
+type OneOfThree = Int where 0 <= it < 3
+type Quarter = Int where 0 <= it < 4
+
+test "time away is checked against each line and each short run" (
+  first_day: InWeek,
+  drawn: [(OneOfThree, Quarter, Quarter); 5],
+) {
+  lines = drawn.map(((day, start, end)) => {
+    Weekly { weekday: (first_day + day) % 7, start: start * 6, end: end * 6 }
+  })
+
+  for count in 2..=lines.size { expect_checked_as_listed(lines[..count]) }
+}
+
+test "a run counts up to 24 hours, on any night of the week, whatever is excluded from it" {
+  weekday = each(0..7)
+  evening = Weekly { weekday, start: 12, end: each(23, 0, 1) }
+  morning = Weekly { weekday: (weekday + 1) % 7, start: 0, end: each(12, 13) }
+  expect_checked_as_listed([evening, morning], each("", ", except 11pm to 1am"))
+}
+
 test "the check knows the weekdays of each kind of days" {
   friday = each(
     "every other Friday starting 2027-01-08",
