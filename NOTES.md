@@ -46,7 +46,7 @@ Two more were settled the other way: `need2:`, `need-2:` and `Needed 2:` are ref
   mark that changes the direction of text.
 - Byte-order marks are ignored wherever they are, so that files can be joined.
 - An `away` line is checked for the "Friday night" ambiguity against all of that volunteer's lines,
-  above it and below.
+  above it and below. An `except` is checked against its own line alone, even if that's part of a run.
 - `need` and `needs` are recognized as names are compared, so invisible characters don't hide them.
   Anything but a letter ends the word, so `Need, Sam` and `Need-Smith` are wrong lines. A letter of
   any script counts, with its accent typed either way, so `Needé` and `Neeḍ` are names.

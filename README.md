@@ -213,6 +213,10 @@ become a volunteer. `Needham` is still a name.
 | An `except` whose last words are `starting DATE` or `ending DATE`, other than the `starting` that `every other` requires | A limit on the line, or on the exclusion. To limit the line, put it after the line's own days. To limit the exclusion, use named days. It's accepted in time away, and before `from HOURS`. |
 | `except Friday from 2am to 3am`, on Friday's overnight shift | Friday morning, or "Friday night". This is noticed when the weekdays alone show that the exclusion misses the shift. Otherwise the calendar day is used. |
 
+Time away is checked for "Friday night" against all of that volunteer's hours, laid out by weekdays
+alone and without exclusions. Each line counts by itself, and each run of 24 hours or less counts as
+one shift too, such as `every Friday, 10pm to midnight` with `every Saturday, 00:00 to 6am`.
+
 ## Limits
 
 - The list doesn't cut a shift at the span's edge, so the lists for two spans that meet both show a

@@ -6,7 +6,7 @@ import ./read_days { NamedDays, read_definition }
 import ./read_need { is_meant_as_need, read_need }
 import ./read_phrase { read_away, read_phrase }
 import ./schedule { Need, Phrase, Schedule, Slot, Volunteer }
-import ./small_hours { check_small_hours, may_mean_next_morning }
+import ./small_hours { check_small_hours, may_mean_next_morning, with_short_runs }
 import ./words { Mistake, Spot, Words, name_key }
 
 pub data LineMistake { number: Int, line: Text, mistake: Mistake }
@@ -14,15 +14,15 @@ pub data LineMistake { number: Int, line: Text, mistake: Mistake }
 // Has the first mistake of each line that has any.
 pub data Rejected { mistakes: List<LineMistake> }
 
-// Time away, with whose it is and where it was written.
-data AwayLine { key: Text, away: Slot, number: Int, line: Text, spot: Spot }
+// Time away, with where it was written.
+data AwayLine { away: Slot, number: Int, line: Text, spot: Spot }
 
 // Volunteers are kept by `name_key`, so that "ana" and "Ana" are one person.
 type Roster {
   volunteers: Map<Text, Volunteer> = Map(),
   needs: List<Need> = [],
   named_days: NamedDays = Map(),
-  away_lines: List<AwayLine> = [],
+  away_lines: Map<Text, List<AwayLine>> = Map(),
 }
 
 spec fn Roster.has_phrase(self, key: Text, phrase: Phrase) -> Bool {
@@ -37,14 +37,15 @@ spec fn Roster.knows_away_lines(self) -> Bool {
   every key: Text {
     every away: Slot {
       if @has_away(key, away) {
-        any written in @away_lines { written.key == key and written.away == away }
+        @away_lines.get(key) is some(lines) and any written in lines { written.away == away }
       }
     }
   }
 }
 
-fn Roster.offers_of(self, key: Text) -> List<Slot> {
-  (@volunteers.get(key) else panic("time away is only kept for a known name")).offers()
+fn Roster.offers_and_runs(self, key: Text) -> List<Slot> {
+  volunteer = @volunteers.get(key) else panic("time away is only kept for a known name")
+  with_short_runs(volunteer.offers())
 }
 
 pub const replacement_char: Char = '\u{fffd}'
@@ -158,13 +159,8 @@ fn Roster.add_phrase(edit self, line: Str, whole_line: Str, number: Int) {
     first_word = words.peek()
     away = read_away(edit words, @named_days)
     known.away.push(away)
-    @away_lines.push(AwayLine {
-      key,
-      away,
-      number,
-      line: whole_line,
-      spot: words.since(first_word),
-    })
+    written = AwayLine { away, number, line: whole_line, spot: words.since(first_word) }
+    @away_lines.get_or_insert(key, []).push(written)
   } else {
     name = unicode.words(before_colon).join(" ")
     edit volunteer = @volunteers.get_or_insert(key, Volunteer { name })
@@ -207,14 +203,19 @@ fn Roster.add_line(edit self, whole_line: Str, number: Int) {
 
 // Time away applies to the lines below it too, so this has to wait until they've all been read.
 fn Roster.ambiguous_away_lines(self) -> List<LineMistake> {
-  claim result.is_empty() == every written in @away_lines {
-    not may_mean_next_morning(written.away, @offers_of(written.key))
+  claim result.is_empty() == every key, lines in @away_lines {
+    every written in lines {
+      not may_mean_next_morning(written.away, @offers_and_runs(key))
+    }
   }
 
   var mistakes = List<LineMistake>()
-  for written in @away_lines {
-    check_small_hours(written.away, @offers_of(written.key), written.spot) catch Mistake(mistake) {
-      mistakes.push(LineMistake { number: written.number, line: written.line, mistake })
+  for key, lines in @away_lines {
+    offers = @offers_and_runs(key)
+    for written in lines {
+      check_small_hours(written.away, offers, written.spot) catch Mistake(mistake) {
+        mistakes.push(LineMistake { number: written.number, line: written.line, mistake })
+      }
     }
   }
 
@@ -275,7 +276,9 @@ pub fn read_roster(file: [u8]) -> Schedule {
   // Nobody is left with time away that may mean "Friday night", whichever line their shift is on.
   claim if succeeds {
     every volunteer in result.volunteers {
-      every away in volunteer.away { not may_mean_next_morning(away, volunteer.offers()) }
+      every away in volunteer.away {
+        not may_mean_next_morning(away, with_short_runs(volunteer.offers()))
+      }
     }
   }
 

@@ -3,7 +3,7 @@ import ./intervals { Interval, any_covers, are_apart, are_in_order, joined, minu
 import ./schedule { AskedSpan, Span, Volunteer }
 
 // A longer run reads better day by day.
-const longest_joined = minutes_per_day
+pub const longest_joined = minutes_per_day
 
 spec fn is_long(time: Interval) -> Bool { time.end - time.start > 24 * 60 }
 

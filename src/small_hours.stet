@@ -1,8 +1,9 @@
 // People call 2am on Saturday "Friday night". So "every Friday, 10pm to 6am, except Friday from 2am
 // to 3am" removes nothing as it's written, and was probably meant to remove something.
 import ./calendar { Pattern, Weekday, weekday_of }
-import ./intervals { minutes_per_day }
-import ./schedule { Slot }
+import ./intervals { Interval, joined, minutes_per_day }
+import ./runs { longest_joined }
+import ./schedule { Hours, Slot }
 import ./words { Mistake, Spot }
 
 const advice =
@@ -26,6 +27,33 @@ fn may_fall_on(pattern: Pattern, weekday: Weekday) -> Bool {
 // Only the day's weekday counts, here and below.
 fn may_begin_on(slot: Slot, day: Int) -> Bool {
   slot.days.any(pattern => may_fall_on(pattern, weekday_of(day)))
+}
+
+// Adds each short run of these offers as one more, since the list shows it as one shift.
+pub fn with_short_runs(take offers: List<Slot>) -> List<Slot> {
+  // Each line still counts by itself.
+  claim every offered in old offers { result.has(offered) }
+
+  // A day on each side of the week is enough to find a run's ends, or to see that it's too long.
+  var shifts = List<Interval>()
+  for offered in offers {
+    for day in -1..8 {
+      if may_begin_on(offered, day) { shifts.push(offered.hours.on(day)) }
+    }
+  }
+
+  for run in joined(shifts) {
+    day = run.start.floor_div(minutes_per_day)
+    if 0 <= day < 7 and run.end - run.start <= longest_joined {
+      midnight = day * minutes_per_day
+      offers.push(Slot {
+        days: [Pattern { rhythm: :weekly([weekday_of(day)]) }],
+        hours: Hours { start: run.start - midnight, end: run.end - midnight },
+      })
+    }
+  }
+
+  offers
 }
 
 fn may_meet(offered: Slot, exclusion: Slot) -> Bool {
