@@ -293,6 +293,15 @@ test "\"Friday night\" is noticed on a shift that's joined from two lines" with 
   expect_refused_at("4:11", crew)
 }
 
+test "a right `away` line isn't blamed for a mistake in the hours" with scenarios {
+  crew = """
+    Ana: every Friday, 10pm to 6am
+    Ana: every Thursday, 10 to 6am
+    Ana: away 2027-01-08 from 2am to 6am
+    """
+  expect_refused_at("2:22", crew)
+}
+
 test "every wrong line is shown, however many there are" with scenarios {
   with_file("Ana: every day, all day\nBen: someday\n".repeat(200), () => {
     ended = run_command("crew.txt {one_week}")

@@ -259,3 +259,8 @@ test "doubtful time away is refused" {
   expect mistakes_in("{offer}Ana Lee: away 2027-01-09, 2027-01-10")
     == "2 [,] expected the end of the line, but found `,`"
 }
+
+test "hours with a Latin-1 comment are still a line above" {
+  file = concat(["Ana: every Friday, all day # caf", [0xe9], "\nAna: away 2027-01-08"])
+  expect mistakes_in(file) == "1 [\u{fffd}] this isn't valid UTF-8"
+}
