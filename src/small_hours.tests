@@ -85,6 +85,52 @@ test "which lines are refused doesn't depend on their order" {
   expect refused_lines(picks) == refused_lines(picks.sorted())
 }
 
+// Each line has the volunteer whose hours depend on it. The first four begin every file.
+const dependent_lines = [
+  ("the eve = every Thursday", "Cy"),
+  ("the nights = the eve, every Friday", "Cy"),
+  ("Cy: the nights, 10pm to 6am", "Cy"),
+  ("Ana: every Friday, 10pm to 6am, except the eve", "Ana"),
+  ("Cy: away 2027-01-08 from 2am to 3am", ""),
+  ("Cy: away 2027-01-07 from 2am to 3am", ""),
+  (" ANA : every Thursday, 10pm to 6am", "Ana"),
+  ("Ana: away 2027-01-08 from 2am to 3am", ""),
+  ("Ana: away someday", ""),
+  ("Ben: every Friday, 10pm to 6am", "Ben"),
+  ("Ben: away 2027-01-08 from 2am to 3am", ""),
+  ("need 1: the nights, 10pm to 6am", ""),
+]
+
+// Returns the position of each line that's refused, with its message.
+fn errors_of(lines: [Text]) -> List<(Int, Text)> {
+  _ = read_roster(lines.join("\n")) catch Rejected(rejected) {
+    return rejected.mistakes.map(found => (found.number - 1, found.mistake.message))
+  }
+
+  []
+}
+
+type DependentLine = Int where 4 <= it < 12
+
+test "spoiling a line blames no other, and holds back only its volunteer's \"Friday night\"" (
+  picks: [DependentLine; 6],
+) {
+  file = dependent_lines[..4] + picks.map(pick => dependent_lines[pick])
+  lines = file.map(line => Text(line.0))
+  before = errors_of(lines)
+  for at, (_, whose) in file {
+    for flaw in [" oops", ", except 10 to 6am", "\u{7}", " # caf\u{fffd}"] {
+      var spoiled = copy lines
+      spoiled[at].add(flaw)
+      after = errors_of(spoiled)
+      expect after.count(error => error.0 == at) == 1
+      expect after.filter(error => error.0 != at) == before.filter(((other, message)) => {
+        other != at and not (message == advice and lines[other].starts_with("{whose}:"))
+      })
+    }
+  }
+}
+
 // Whole hours that begin on a weekday, where Monday is 0.
 data Weekly { weekday: Int, start: Int, end: Int }
 
