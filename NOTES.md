@@ -47,6 +47,10 @@ Two more were settled the other way: `need2:`, `need-2:` and `Needed 2:` are ref
 - Byte-order marks are ignored wherever they are, so that files can be joined.
 - An `away` line is checked for the "Friday night" ambiguity against all of that volunteer's lines,
   above it and below. An `except` is checked against its own line alone, even if that's part of a run.
+- A wrong line counts as a volunteer's hours if it has their name and colon, and the next word isn't
+  `away`. Their `away` lines below it aren't told that no line gives hours.
+- A wrong definition, even one with a bad character, isn't reported again where its name is used. The
+  "Friday night" check of time away waits for anyone who offers those days.
 - `need` and `needs` are recognized as names are compared, so invisible characters don't hide them.
   Anything but a letter ends the word, so `Need, Sam` and `Need-Smith` are wrong lines. A letter of
   any script counts, with its accent typed either way, so `Needé` and `Neeḍ` are names.

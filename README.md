@@ -216,6 +216,8 @@ become a volunteer. `Needham` is still a name.
 Time away is checked for "Friday night" against all of that volunteer's hours, laid out by weekdays
 alone and without exclusions. Each line counts by itself, and each run of 24 hours or less counts as
 one shift too, such as `every Friday, 10pm to midnight` with `every Saturday, 00:00 to 6am`.
+That check waits while any line of their hours is wrong, even for a bad character in its comment,
+since the time away may be meant for those hours. All other mistakes are still shown.
 
 ## Limits
 

@@ -1,6 +1,6 @@
 // Reads a file of phrases.
 import unicode
-import ./calendar { Ordinal }
+import ./calendar { Ordinal, Pattern }
 import ./names { check_name }
 import ./read_days { NamedDays, read_definition }
 import ./read_need { is_meant_as_need, read_need }
@@ -23,7 +23,12 @@ type Roster {
   needs: List<Need> = [],
   named_days: NamedDays = Map(),
   away_lines: Map<Text, List<AwayLine>> = Map(),
+  keys_with_wrong_hours: Set<Text> = Set(),
+  has_wrong_definition: Bool = false,
 }
+
+// Stands in for the days of a wrong definition, and so shows up in whatever uses them.
+const unknown_days = Pattern { rhythm: :weekly([]) }
 
 spec fn Roster.has_phrase(self, key: Text, phrase: Phrase) -> Bool {
   @volunteers.get(key) is some(volunteer) and volunteer.phrases.has(phrase)
@@ -46,6 +51,11 @@ spec fn Roster.knows_away_lines(self) -> Bool {
 fn Roster.offers_and_runs(self, key: Text) -> List<Slot> {
   volunteer = @volunteers.get(key) else panic("time away is only kept for a known name")
   with_short_runs(volunteer.offers())
+}
+
+fn Roster.knows_hours_of(self, key: Text) -> Bool {
+  if @keys_with_wrong_hours.has(key) { return false }
+  not (@has_wrong_definition and @offers_and_runs(key).any(slot => slot.days.has(unknown_days)))
 }
 
 pub const replacement_char: Char = '\u{fffd}'
@@ -77,8 +87,14 @@ fn name_spot(before_colon: Str) -> Spot {
   Spot { start, end: start + unicode.trim(before_colon).size }
 }
 
-// Reads "the holidays = ...".
-fn Roster.add_definition(edit self, line: Str, before_equals: Str) {
+// Returns what comes before the =, if the line is a definition.
+fn heading_part(line: Str) -> Str? {
+  (before, some(_)) = line.cut('=') else return none
+  if before.has(':') { none } else { before }
+}
+
+// Reads "the holidays", and returns the key of that new name.
+fn Roster.read_heading(self, before_equals: Str) -> Text {
   var heading = Words(before_equals)
   if not heading.eat("the") {
     fail heading.peek().mistake("a definition begins like `the holidays =`")
@@ -96,12 +112,14 @@ fn Roster.add_definition(edit self, line: Str, before_equals: Str) {
 
   if @named_days.has(key) { fail name.mistake("this name is already defined") }
 
+  key
+}
+
+// Reads "the holidays = ...".
+fn Roster.add_definition(edit self, line: Str, before_equals: Str) {
+  key = @read_heading(before_equals)
   var words = Words(line, skipped: "{before_equals}=")
-  @named_days[key] = read_definition(edit words, @named_days) catch mistake {
-    // The file is rejected now. This keeps the lines that use the name from being blamed as well.
-    @named_days[key] = []
-    fail mistake
-  }
+  @named_days[key] = read_definition(edit words, @named_days)
 }
 
 // Reads "need 2: ...".
@@ -192,7 +210,7 @@ fn Roster.add_line(edit self, whole_line: Str, number: Int) {
   (line, _) = whole_line.cut('#')
   if line.chars.all(c => c.is_space()) { return }
 
-  if line.cut('=') is (before_equals, some(_)) and not before_equals.has(':') {
+  if heading_part(line) is some(before_equals) {
     @add_definition(line, before_equals)
   } else if line.cut(':') is (before_colon, some(_)) and is_meant_as_need(before_colon) {
     @add_need(line, before_colon)
@@ -201,16 +219,36 @@ fn Roster.add_line(edit self, whole_line: Str, number: Int) {
   }
 }
 
+// The file is rejected now. This keeps the lines that rely on the wrong one from being blamed as
+// well.
+fn Roster.note_wrong_line(edit self, whole_line: Str) {
+  (line, _) = whole_line.cut('#')
+  if heading_part(line) is some(before_equals) {
+    key = @read_heading(before_equals) catch Mistake(_) { return }
+    @named_days[key] = [unknown_days]
+    @has_wrong_definition = true
+  } else if name_part(line) is some(name)
+      and not is_meant_as_need(name)
+      and not Words(line, skipped: "{name}:").is_at("away") {
+    key = name_key(name)
+    if not @volunteers.has(key) { @volunteers[key] = Volunteer { name } }
+    @keys_with_wrong_hours.add(key)
+  }
+}
+
 // Time away applies to the lines below it too, so this has to wait until they've all been read.
 fn Roster.ambiguous_away_lines(self) -> List<LineMistake> {
   claim result.is_empty() == every key, lines in @away_lines {
     every written in lines {
-      not may_mean_next_morning(written.away, @offers_and_runs(key))
+      not (@knows_hours_of(key) and may_mean_next_morning(written.away, @offers_and_runs(key)))
     }
   }
 
   var mistakes = List<LineMistake>()
   for key, lines in @away_lines {
+    // The time away may be meant for the very hours that couldn't be read.
+    if not @knows_hours_of(key) { continue }
+
     offers = @offers_and_runs(key)
     for written in lines {
       check_small_hours(written.away, offers, written.spot) catch Mistake(mistake) {
@@ -305,6 +343,7 @@ pub fn read_roster(file: [u8]) -> Schedule {
 
     roster.add_line(line, index + 1) catch Mistake(mistake) {
       mistakes.push(LineMistake { number: index + 1, line, mistake })
+      roster.note_wrong_line(line)
     }
   }
 
