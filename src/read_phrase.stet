@@ -154,7 +154,7 @@ pub fn read_phrase(edit words: Words, named: NamedDays) -> Phrase {
     exclusion = read_exclusion(edit words, named)
     check_range_of_nights(clause, exclusion.hours)
     check_closing_bound(clause, words.peek())
-    check_small_hours(exclusion, offers, words.since(first_word))
+    check_small_hours(exclusion, offers, [], words.since(first_word))
     phrase.exclusions.push(exclusion)
   }
 

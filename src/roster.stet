@@ -6,7 +6,7 @@ import ./read_days { NamedDays, read_definition }
 import ./read_need { is_meant_as_need, read_need }
 import ./read_phrase { read_away, read_phrase }
 import ./schedule { Need, Phrase, Schedule, Slot, Volunteer }
-import ./small_hours { check_small_hours, may_mean_next_morning, with_short_runs }
+import ./small_hours { check_small_hours, may_mean_next_morning, short_runs }
 import ./words { Mistake, Spot, Words, name_key }
 
 pub data LineMistake { number: Int, line: Text, mistake: Mistake }
@@ -48,14 +48,13 @@ spec fn Roster.knows_away_lines(self) -> Bool {
   }
 }
 
-fn Roster.offers_and_runs(self, key: Text) -> List<Slot> {
-  volunteer = @volunteers.get(key) else panic("time away is only kept for a known name")
-  with_short_runs(volunteer.offers())
+fn Roster.offers_of(self, key: Text) -> List<Slot> {
+  (@volunteers.get(key) else panic("time away is only kept for a known name")).offers()
 }
 
 fn Roster.knows_hours_of(self, key: Text) -> Bool {
   if @keys_with_wrong_hours.has(key) { return false }
-  not (@has_wrong_definition and @offers_and_runs(key).any(slot => slot.days.has(unknown_days)))
+  not (@has_wrong_definition and @offers_of(key).any(slot => slot.days.has(unknown_days)))
 }
 
 pub const replacement_char: Char = '\u{fffd}'
@@ -240,7 +239,8 @@ fn Roster.note_wrong_line(edit self, whole_line: Str) {
 fn Roster.ambiguous_away_lines(self) -> List<LineMistake> {
   claim result.is_empty() == every key, lines in @away_lines {
     every written in lines {
-      not (@knows_hours_of(key) and may_mean_next_morning(written.away, @offers_and_runs(key)))
+      not (@knows_hours_of(key)
+        and may_mean_next_morning(written.away, @offers_of(key), short_runs(@offers_of(key))))
     }
   }
 
@@ -249,9 +249,10 @@ fn Roster.ambiguous_away_lines(self) -> List<LineMistake> {
     // The time away may be meant for the very hours that couldn't be read.
     if not @knows_hours_of(key) { continue }
 
-    offers = @offers_and_runs(key)
+    offers = @offers_of(key)
+    runs = short_runs(offers)
     for written in lines {
-      check_small_hours(written.away, offers, written.spot) catch Mistake(mistake) {
+      check_small_hours(written.away, offers, runs, written.spot) catch Mistake(mistake) {
         mistakes.push(LineMistake { number: written.number, line: written.line, mistake })
       }
     }
@@ -315,7 +316,7 @@ pub fn read_roster(file: [u8]) -> Schedule {
   claim if succeeds {
     every volunteer in result.volunteers {
       every away in volunteer.away {
-        not may_mean_next_morning(away, with_short_runs(volunteer.offers()))
+        not may_mean_next_morning(away, volunteer.offers(), short_runs(volunteer.offers()))
       }
     }
   }

@@ -29,11 +29,8 @@ fn may_begin_on(slot: Slot, day: Int) -> Bool {
   slot.days.any(pattern => may_fall_on(pattern, weekday_of(day)))
 }
 
-// Adds each short run of these offers as one more, since the list shows it as one shift.
-pub fn with_short_runs(take offers: List<Slot>) -> List<Slot> {
-  // Each line still counts by itself.
-  claim every offered in old offers { result.has(offered) }
-
+// Returns each run that's short enough to be listed as one shift, as if one line had offered it.
+pub fn short_runs(offers: [Slot]) -> List<Slot> {
   // A day on each side of the week is enough to find a run's ends, or to see that it's too long.
   var shifts = List<Interval>()
   for offered in offers {
@@ -42,18 +39,19 @@ pub fn with_short_runs(take offers: List<Slot>) -> List<Slot> {
     }
   }
 
+  var runs = List<Slot>()
   for run in joined(shifts) {
     day = run.start.floor_div(minutes_per_day)
     if 0 <= day < 7 and run.end - run.start <= longest_joined {
       midnight = day * minutes_per_day
-      offers.push(Slot {
+      runs.push(Slot {
         days: [Pattern { rhythm: :weekly([weekday_of(day)]) }],
         hours: Hours { start: run.start - midnight, end: run.end - midnight },
       })
     }
   }
 
-  offers
+  runs
 }
 
 fn may_meet(offered: Slot, exclusion: Slot) -> Bool {
@@ -80,11 +78,12 @@ fn names_small_hours(offered: Slot, exclusion: Slot) -> Bool {
   false
 }
 
-pub fn may_mean_next_morning(exclusion: Slot, offers: [Slot]) -> Bool {
-  offers.any(offered => names_small_hours(offered, exclusion))
+pub fn may_mean_next_morning(exclusion: Slot, offers: [Slot], runs: [Slot]) -> Bool {
+  (offers.any(offered => names_small_hours(offered, exclusion))
+      or runs.any(run => names_small_hours(run, exclusion)))
     and not offers.any(offered => may_meet(offered, exclusion))
 }
 
-pub fn check_small_hours(exclusion: Slot, offers: [Slot], spot: Spot) {
-  if may_mean_next_morning(exclusion, offers) { fail Mistake { spot, message: advice } }
+pub fn check_small_hours(exclusion: Slot, offers: [Slot], runs: [Slot], spot: Spot) {
+  if may_mean_next_morning(exclusion, offers, runs) { fail Mistake { spot, message: advice } }
 }

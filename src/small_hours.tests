@@ -169,7 +169,7 @@ test "an exclusion is refused just when it names the shift's day, and only meets
 }
 
 // Returns each run of 24 hours or less, as the one line that would give it.
-fn short_runs(lines: [Weekly]) -> List<Weekly> {
+fn model_runs(lines: [Weekly]) -> List<Weekly> {
   on = Set.of(lines.flat_map(line => line.hours_of_week().keys()))
   var runs = List<Weekly>()
   for start in on {
@@ -187,7 +187,7 @@ fn short_runs(lines: [Weekly]) -> List<Weekly> {
 
 // Tries time away on every weekday, beside these lines.
 fn expect_checked_as_listed(lines: [Weekly], exclusions: Str = "") {
-  shifts = lines + short_runs(lines)
+  shifts = lines + model_runs(lines)
   var file = lines.map(line => "Ana: every {line.day_text()}, {line.hours_text()}{exclusions}")
   var expected = List<Text>()
   for weekday in 0..7 {
