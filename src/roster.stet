@@ -221,6 +221,17 @@ fn Roster.add_line(edit self, whole_line: Str, number: Int) {
 // The file is rejected now. This keeps the lines that rely on the wrong one from being blamed as
 // well.
 fn Roster.note_wrong_line(edit self, whole_line: Str) {
+  // Nothing is taken from the wrong line, and nothing that was read is lost.
+  claim every key: Text {
+    every phrase: Phrase {
+      @has_phrase(key, phrase) == (old self).has_phrase(key, phrase)
+    }
+  }
+
+  claim every key: Text {
+    every away: Slot { @has_away(key, away) == (old self).has_away(key, away) }
+  }
+
   (line, _) = whole_line.cut('#')
   if heading_part(line) is some(before_equals) {
     key = @read_heading(before_equals) catch Mistake(_) { return }
@@ -326,6 +337,10 @@ pub fn read_roster(file: [u8]) -> Schedule {
   for index, line in text.lines() {
     invariant roster.knows_away_lines()
     invariant mistakes.is_empty() == Roster.add_line never failed
+    invariant if mistakes.is_empty() {
+      roster.keys_with_wrong_hours.is_empty() and not roster.has_wrong_definition
+    }
+
     invariant every Roster.add_line(_, wrong, _) failed mistake {
       any found in mistakes {
         found.line == wrong and found.mistake == mistake and lines.get(found.number - 1) == wrong
