@@ -1,7 +1,10 @@
 # Notes
 
 ## Open questions
-None.
+- **Should an `except` be checked for "Friday night" against a run too?** Beside
+  `every Saturday, 00:00 to 6am`, the line `every Friday, 10pm to midnight, except Friday from 2am to 3am`
+  is accepted and removes nothing. An `except` applies to its own line alone, so the error's advice,
+  to name the next day, wouldn't mend it.
 
 The owner has settled six earlier questions, all as built, and README.md gives each under "Limits".
 Shifts are listed whole, exclusions go by calendar days, there's no time zone, "Friday night" is

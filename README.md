@@ -294,8 +294,12 @@ Once the phrases have been read, these hold for any volunteers, needs and span:
 - Hours and time away are kept under the name found on their line, and no other, and no later line
   removes them.
 - Every need that's read is kept, with its number and its phrase, and there are no others.
-- Each `away` line is put through the "Friday night" check with all of that volunteer's lines, above
-  it and below. What that check notices is only tested.
+- A volunteer's hours are read only once the name on their line has passed the check of names, and
+  the hours of each `away` and `except` that's accepted have passed the check for `through`. What
+  those checks notice is only tested.
+- In a file that's accepted, each `away` line has passed the "Friday night" check with all of that
+  volunteer's lines, above it and below, and the runs found in them. Finding those runs, and what
+  that check notices, are only tested.
 
 These say that what's read is kept, and not that it's read rightly. It's only tested that a line's
 name and all of its words are found, that they get the right meaning, that every weekday in a list is
@@ -316,6 +320,8 @@ kept, that a name such as `the holidays` finds its days, and that the right line
 | The lines of `--cover` and `--gaps`, and the total | The same kind of files, with needs, are compared with a model that marks every minute. Examples cover the span's edges, handovers and a missing `need` line. |
 | Which lines are needs, and their numbers | Examples. |
 | Which lines are refused | Examples of each refusal. Pairs of times on both clocks, and weekly "Friday night" exclusions, are compared with the rules above. Leaving off an am or pm never makes hours longer, unless both times are then HH:MM. |
+| Slips in names and time off | Generated names, generated days and hours after `away` and `except`, and time away beside generated runs, are compared with the rules above. |
+| That a right line isn't blamed for another's mistake | Each line of a generated file is spoiled in turn, and the other lines' errors are compared with what they were. |
 | Splitting a line into words | Generated text, of which only the spaces may be lost. |
 | Which names are the same volunteer or the same days, and how a name is shown | Examples, and respelled names. |
 | Showing each mistake, with carets at its spot | Examples, and garbled phrases. |
