@@ -213,11 +213,12 @@ become a volunteer. `Needham` is still a name.
 | An `except` whose last words are `starting DATE` or `ending DATE`, other than the `starting` that `every other` requires | A limit on the line, or on the exclusion. To limit the line, put it after the line's own days. To limit the exclusion, use named days. It's accepted in time away, and before `from HOURS`. |
 | `except Friday from 2am to 3am`, on Friday's overnight shift | Friday morning, or "Friday night". This is noticed when the weekdays alone show that the exclusion misses the shift. Otherwise the calendar day is used. |
 
-Time away is checked for "Friday night" against all of that volunteer's hours, laid out by weekdays
-alone and without exclusions. Each line counts by itself, and each run of 24 hours or less counts as
-one shift too, such as `every Friday, 10pm to midnight` with `every Saturday, 00:00 to 6am`.
-That check waits while any line of their hours is wrong, even for a bad character in its comment,
-since the time away may be meant for those hours. All other mistakes are still shown.
+Time away is checked for "Friday night" against all of that volunteer's hours, above it and below,
+laid out by weekdays alone and without exclusions. Each line counts by itself, and each run of 24
+hours or less counts as one shift too, such as `every Friday, 10pm to midnight` with
+`every Saturday, 00:00 to 6am`. That check waits while any line of their hours is wrong, even for a
+bad character in its comment, since the time away may be meant for those hours. All other mistakes
+are still shown.
 
 ## Limits
 
@@ -233,11 +234,27 @@ since the time away may be meant for those hours. All other mistakes are still s
 - "Friday night" is noticed by weekdays, and not by dates. In
   `every December 24, 10pm to 6am, except every December 24 from 2am to 3am`, the exclusion removes
   nothing and gets no error.
+- An `except` is checked for "Friday night" against its own line alone, and never against a run. Beside
+  `every Saturday, 00:00 to 6am`, the line `every Friday, 10pm to midnight, except Friday from 2am to 3am`
+  is accepted, and its exclusion removes nothing.
+- Any other hours that an exclusion may meet, by weekdays, turn that check off. Beside
+  `every Friday, 10pm to 6am`, the line `away 2027-01-08 from 2am to 6am` is refused. If that volunteer
+  also offers a Thursday night, even a single one last year, it's accepted and leaves Friday night alone.
+- That check can refuse time away that really is on Friday morning, such as
+  `away 2027-01-08 from 6am to 5pm` beside `every Friday, 11pm to 7am`. It would remove nothing, so
+  leave the line out.
+- `except all day` is refused.
+- `every July 15 through July 12` is nearly a year, since a yearly range lasts until its last date next
+  comes.
 - `10:00 to 02:00` is on the 24-hour clock, so it's 16 hours. For four, write `10am to 2pm`.
 - Any slip in a name that "Names" doesn't rule out makes a volunteer, who's counted as on. So do
   `Ana off: 2027-01-08, all day`, `Wanted 2:`, and hours under `Anna:` that were meant for Ana.
 - `O'Neil` and `O’Neil` are two volunteers, and so are Turkish `Işık` and `IŞIK`. One's time away
   doesn't apply to the other.
+- `Weiß` and `Weiss` are one volunteer, since both are `WEISS` in capitals.
+- Joining two files loses a line if the first ends in a comment with no line ending. The second's first
+  line becomes part of that comment.
+- Exit code 3 covers the list, the cover and the gaps, and not `--help`.
 
 ## What's proved, and what's tested
 
