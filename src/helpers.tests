@@ -1,35 +1,34 @@
 import time { Date }
+import ./intervals { Interval }
 import ./report { shift_text }
-import ./roster { Rejected, read_roster }
+import ./roster { LineMistake, Rejected, read_roster }
 import ./runs { listed_shifts }
 import ./schedule { Span }
+import ./words { Mistake }
 
-// Describes each mistake in a file, on a line that has its number, the text that it points to in
-// brackets, and its message.
-pub fn mistakes_in(file: [u8]) -> Text {
-  _ = read_roster(file) catch Rejected(rejected) {
-    return rejected.mistakes
-      .map(each_line => {
-        spot = each_line.mistake.spot
-        "{each_line.number} [{each_line.line[spot.start..spot.end]}] {each_line.mistake.message}"
-      })
-      .join("\n")
-  }
-
-  ""
-}
-
-// Returns, for each mistake in a file, the rest of its line from the spot that it points to.
-pub fn refused_from(file: [u8]) -> List<Text> {
-  _ = read_roster(file) catch Rejected(rejected) {
-    return rejected.mistakes.map(found => Text(found.line[found.mistake.spot.start..]))
-  }
-
+// Returns the mistakes that a file is rejected for. An accepted file has none.
+pub fn find_mistakes(file: [u8]) -> List<LineMistake> {
+  _ = read_roster(file) catch Rejected(rejected) { return rejected.mistakes }
   []
 }
 
-// Describes the mistake in one volunteer's phrase.
+// Gives the text that a mistake points to, in brackets, and then its message.
+pub fn describe(mistake: Mistake, line: Str) -> Text {
+  "[{line[mistake.spot.start..mistake.spot.end]}] {mistake.message}"
+}
+
+// Describes each mistake in a file, on a line that begins with its line's number.
+pub fn mistakes_in(file: [u8]) -> Text {
+  find_mistakes(file)
+    .map(found => "{found.number} {describe(found.mistake, found.line)}")
+    .join("\n")
+}
+
+// Describes the mistake in one volunteer's phrase. It's empty if the phrase is accepted.
 pub fn refusal(phrase: Str) -> Text { mistakes_in("Ana: {phrase}").trim_prefix("1 ") }
+
+// The end isn't included.
+pub fn between(start: Int, end: Int) -> Interval { Interval { start, end } }
 
 pub fn day_of(date: Str) -> Int { (Date.parse(date) else panic("not a date")).day_number() }
 

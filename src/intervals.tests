@@ -1,4 +1,4 @@
-fn between(start: Int, end: Int) -> Interval { Interval { start, end } }
+import ./helpers { between }
 
 test "a cut shortens, splits or removes a piece" {
   piece = [between(10, 20)]

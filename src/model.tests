@@ -1,7 +1,7 @@
 // Writes generated phrases out as text, and compares their printed shifts with a slow model's. The
 // model has its own calendar, marks the minutes one by one, and calls none of the program's code.
 import server/scenarios { CommandResult, run_command }
-import ./helpers { mistakes_in, refused_from, shifts_in }
+import ./helpers { find_mistakes, mistakes_in, shifts_in }
 import ./main
 
 const weekday_names = ["Monday", "Tuesday", "Wednesday", "Thursday", "Friday", "Saturday", "Sunday"]
@@ -423,6 +423,11 @@ const exclusion_places = [
   ("Ana: every day, all day, except Mon through Tue, except ", ", except Mon from 11pm to 1am"),
 ]
 
+// Returns, for each mistake in a file, the rest of its line from the spot that it points to.
+fn refused_from(file: File) -> List<Text> {
+  find_mistakes(file.written()).map(found => Text(found.line[found.mistake.spot.start..]))
+}
+
 // Returns the text from the first of these words on.
 fn from_word(word: Str, text: Str) -> Text {
   text[(text.find_bytes(word) else panic("the text has the word"))..]
@@ -432,12 +437,12 @@ test "time off is refused just if it can be read in two ways" (time_off: Time) {
   var definitions: Definitions = []
   away = time_off.as_time_off(edit definitions)
   file = File { definitions, lines: "Ana: every day, all day\nAna: away {away}" }
-  expect refused_from(file.written())
+  expect refused_from(file)
     == if time_off.is_range_of_nights() { [from_word("through", away)] } else { [] }
 
   exclusion = time_off.as_exclusion(edit definitions)
   for (before, after) in exclusion_places {
-    refused = refused_from(File { definitions, lines: "{before}{exclusion}{after}" }.written())
+    refused = refused_from(File { definitions, lines: "{before}{exclusion}{after}" })
     if time_off.is_range_of_nights() {
       expect refused == [from_word("through", exclusion) + after]
     } else if time_off.loose_bound() is some(word) {

@@ -1,3 +1,5 @@
+import ./helpers { describe }
+
 fn hours_of(text: Str) -> (Int, Int) {
   var words = Words(text)
   hours = read_hours(edit words)
@@ -5,13 +7,10 @@ fn hours_of(text: Str) -> (Int, Int) {
   (hours.start, hours.end)
 }
 
-// Returns the text that the mistake points to, and its message.
-fn refusal(text: Str) -> Text {
-  _ = hours_of(text) catch Mistake(mistake) {
-    return "[{text[mistake.spot.start..mistake.spot.end]}] {mistake.message}"
-  }
-
-  "accepted"
+// Describes the mistake in some hours. It's empty if they're accepted.
+fn hours_refusal(text: Str) -> Text {
+  _ = hours_of(text) catch Mistake(mistake) { return describe(mistake, text) }
+  ""
 }
 
 test "hours within a day" {
@@ -41,33 +40,35 @@ test "both clocks agree on every minute" {
 }
 
 test "ambiguous hours are refused" {
-  expect refusal("10 to 6am").starts_with("[10] `10` could be morning or evening")
-  expect refusal("09:00 to 5:00").starts_with("[5:00] `5:00` could be morning or evening")
-  expect refusal("10:30 to 11pm").starts_with("[10:30] `10:30` could be morning or evening")
-  expect refusal("9am to 12:30").starts_with("[12:30] `12:30` could be morning or evening")
-  expect refusal("9am to 12pm") == "[12pm] `12pm` is read both ways: write `noon` or `midnight`"
-  expect refusal("12:00am to 6am").starts_with("[12:00am] `12:00am` is read both ways")
-  expect refusal("midnight to 6am").starts_with("[midnight] hours that begin at midnight")
-  expect refusal("24:00 to 06:00").starts_with("[24:00] hours that begin at midnight")
-  expect refusal("8am to 08:00am").starts_with("[08:00am] this could be no time or 24 hours")
+  expect hours_refusal("10 to 6am").starts_with("[10] `10` could be morning or evening")
+  expect hours_refusal("09:00 to 5:00").starts_with("[5:00] `5:00` could be morning or evening")
+  expect hours_refusal("10:30 to 11pm").starts_with("[10:30] `10:30` could be morning or evening")
+  expect hours_refusal("9am to 12:30").starts_with("[12:30] `12:30` could be morning or evening")
+  expect hours_refusal("9am to 12pm")
+    == "[12pm] `12pm` is read both ways: write `noon` or `midnight`"
+  expect hours_refusal("12:00am to 6am").starts_with("[12:00am] `12:00am` is read both ways")
+  expect hours_refusal("midnight to 6am").starts_with("[midnight] hours that begin at midnight")
+  expect hours_refusal("24:00 to 06:00").starts_with("[24:00] hours that begin at midnight")
+  expect hours_refusal("8am to 08:00am").starts_with("[08:00am] this could be no time or 24 hours")
 }
 
 test "a time that may be in the evening is refused beside `noon` or `midnight`" {
   hours = each("10:30 to midnight", "noon to 10:30")
-  expect refusal(hours).starts_with("[10:30] `10:30` could be morning or evening")
+  expect hours_refusal(hours).starts_with("[10:30] `10:30` could be morning or evening")
 }
 
 test "malformed hours are refused" {
-  expect refusal("13pm to 6am") == "[13pm] with am or pm, hours run from 1 to 12"
-  expect refusal("0am to 6am") == "[0am] with am or pm, hours run from 1 to 12"
-  expect refusal("9:60am to noon") == "[9:60am] minutes run from 00 to 59"
-  expect refusal("22:00 to 24:01") == "[24:01] times run from 00:00 to 24:00"
-  expect refusal("22 to 06:00") == "[22] write this time as `22:00`"
-  expect refusal("9:5am to noon").starts_with("[9:5am] expected a time")
-  expect refusal("9am-5pm").starts_with("[9am-5pm] expected a time")
-  expect refusal("9am until 5pm") == "[until] expected `to`, but found `until`"
-  expect refusal("9am") == "[] expected `to`, but the line ends"
-  expect refusal("9am to 5pm next day").starts_with("[5pm next day] that's more than 24 hours")
+  expect hours_refusal("13pm to 6am") == "[13pm] with am or pm, hours run from 1 to 12"
+  expect hours_refusal("0am to 6am") == "[0am] with am or pm, hours run from 1 to 12"
+  expect hours_refusal("9:60am to noon") == "[9:60am] minutes run from 00 to 59"
+  expect hours_refusal("22:00 to 24:01") == "[24:01] times run from 00:00 to 24:00"
+  expect hours_refusal("22 to 06:00") == "[22] write this time as `22:00`"
+  expect hours_refusal("9:5am to noon").starts_with("[9:5am] expected a time")
+  expect hours_refusal("9am-5pm").starts_with("[9am-5pm] expected a time")
+  expect hours_refusal("9am until 5pm") == "[until] expected `to`, but found `until`"
+  expect hours_refusal("9am") == "[] expected `to`, but the line ends"
+  expect hours_refusal("9am to 5pm next day")
+    .starts_with("[5pm next day] that's more than 24 hours")
 }
 
 // A way to write a time. `could_take_pm` is true of one like 10:30, which has no am or pm itself.
@@ -125,7 +126,7 @@ test "any two times, on either clock, are read as README.md says or refused" {
       if expected_length(start, end, is_next_day: next_day != "") is some(length) {
         expect hours_of(text) == (start.minute, start.minute + length)
       } else {
-        expect refusal(text) != "accepted"
+        expect hours_refusal(text) != ""
       }
     }
   }
@@ -153,13 +154,13 @@ test "leaving the am or pm off one time never makes the hours longer" {
 
 test "an hour of one digit needs am or pm" {
   time = "{each(0..10)}:30"
-  expect refusal("{time} to midnight").starts_with("[{time}] ")
-  expect refusal("00:15 to {time}").starts_with("[{time}] ")
+  expect hours_refusal("{time} to midnight").starts_with("[{time}] ")
+  expect hours_refusal("00:15 to {time}").starts_with("[{time}] ")
 }
 
 test "a bare hour is never read as a time" {
   hour = each(0..25)
   bare = hour.zero_pad(each(1, 2))
-  expect refusal("{bare} to midnight").starts_with("[{bare}] ")
-  expect refusal("00:30 to {bare}").starts_with("[{bare}] ")
+  expect hours_refusal("{bare} to midnight").starts_with("[{bare}] ")
+  expect hours_refusal("00:30 to {bare}").starts_with("[{bare}] ")
 }

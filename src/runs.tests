@@ -1,6 +1,4 @@
-import ./helpers { shifts_in }
-
-fn between(start: Int, end: Int) -> Interval { Interval { start, end } }
+import ./helpers { between, shifts_in }
 
 test "a run is one shift, from its earliest start to its latest end" {
   expect join_short_runs([between(10, 50), between(20, 30), between(50, 70), between(60, 65)])

@@ -1,5 +1,4 @@
-import ./helpers { mistakes_in, refusal, shifts_in }
-import ./roster { Rejected, read_roster }
+import ./helpers { find_mistakes, mistakes_in, refusal, shifts_in }
 
 test "the small hours of a shift can't be excluded by the day that it begins" {
   exclusion = each(
@@ -72,12 +71,9 @@ const crew_lines = [
 fn refused_lines(picks: [Int]) -> Set<Text> {
   var lines: List<Text> = ["Ana: every Tuesday, all day"]
   for pick in picks { lines.push(crew_lines[pick]) }
-  _ = read_roster(lines.join("\n")) catch Rejected(rejected) {
-    expect rejected.mistakes.map(found => found.number).is_sorted()
-    return Set.of(rejected.mistakes.map(found => Text(lines[found.number - 1])))
-  }
-
-  Set()
+  numbers = find_mistakes(lines.join("\n")).map(found => found.number)
+  expect numbers.is_sorted()
+  Set.of(numbers.map(number => Text(lines[number - 1])))
 }
 
 test "which lines are refused doesn't depend on their order" {
@@ -103,11 +99,7 @@ const dependent_lines = [
 
 // Returns the position of each line that's refused, with its message.
 fn errors_of(lines: [Text]) -> List<(Int, Text)> {
-  _ = read_roster(lines.join("\n")) catch Rejected(rejected) {
-    return rejected.mistakes.map(found => (found.number - 1, found.mistake.message))
-  }
-
-  []
+  find_mistakes(lines.join("\n")).map(found => (found.number - 1, found.mistake.message))
 }
 
 type DependentLine = Int where 4 <= it < 12
