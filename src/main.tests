@@ -1,7 +1,6 @@
 // These tests run the real main on a simulated machine.
 import server/scenarios { CommandResult, run_command, start_command }
-
-const one_week = "--from 2027-01-04 --to 2027-01-10"
+import ./command { expect_printed, expect_refused_at, one_week }
 
 fn with_file(text: Str, scene: fn()) {
   scenarios.run(main, autostart: false, files: [("crew.txt", text)], scene)
@@ -30,16 +29,10 @@ test "each volunteer's shifts are listed" with scenarios {
   })
 }
 
-// Lists a file's shifts for the week of 2027-01-04.
-fn expect_week(crew: Str, listed: Str) {
-  with_file(crew, () => {
-    expect run_command("crew.txt {one_week}") == CommandResult { stdout: "{listed}\n" }
-  })
-}
-
 test "a shift that's carried on by another line is listed as one" with scenarios {
-  expect_week(
+  expect_printed(
     "Ana: every Wednesday, 6pm to 10pm\nAna: 2027-01-06, 10pm to 1am\n",
+    one_week,
     "Ana\n  Wed 2027-01-06 18:00 to Thu 2027-01-07 01:00",
   )
 }
@@ -60,7 +53,7 @@ test "a run can have many shifts, but only one volunteer's" with scenarios {
     Chi
       Tue 2027-01-05 18:00 to 21:00
     """
-  expect_week(crew, listed)
+  expect_printed(crew, one_week, listed)
 }
 
 test "shifts are joined at midnight, but not across a minute's break" with scenarios {
@@ -74,7 +67,7 @@ test "shifts are joined at midnight, but not across a minute's break" with scena
       Fri 2027-01-08 18:00 to Sat 2027-01-09 02:00
       Sat 2027-01-09 02:01 to 06:00
     """
-  expect_week(crew, listed)
+  expect_printed(crew, one_week, listed)
 }
 
 test "a run of more than 24 hours is listed shift by shift" with scenarios {
@@ -99,7 +92,7 @@ test "a run of more than 24 hours is listed shift by shift" with scenarios {
       Wed 2027-01-06 00:00 to 24:00
       Thu 2027-01-07 00:00 to 24:00
     """
-  expect_week(crew, listed)
+  expect_printed(crew, one_week, listed)
 }
 
 test "exclusions and time away are taken out before shifts are joined" with scenarios {
@@ -119,7 +112,7 @@ test "exclusions and time away are taken out before shifts are joined" with scen
       Fri 2027-01-08 18:00 to 21:00
       Fri 2027-01-08 21:30 to 23:00
     """
-  expect_week(crew, listed)
+  expect_printed(crew, one_week, listed)
 }
 
 test "joining makes no difference to the cover" with scenarios {
@@ -198,17 +191,6 @@ test "a slip in a need's name is refused, and doesn't fill the gap" with scenari
   })
 }
 
-// The file gets just one error, at a place such as "3:1", and no list, cover or gaps.
-fn expect_refused_at(place: Str, crew: Str) {
-  with_file(crew, () => {
-    for option in ["", " --cover", " --gaps"] {
-      ended = run_command("- {one_week}{option}", input: crew)
-      expect ended.exit_code == 1 and ended.stdout.is_empty()
-      expect ended.stderr.starts_with("-:{place}: ") and ended.stderr.lines().size == 3
-    }
-  })
-}
-
 test "`away` before the colon doesn't make a volunteer" with scenarios {
   crew = """
     need 1: every Friday, 6pm to 10pm
@@ -251,7 +233,7 @@ test "hours repeat over a range that's named or offered, or if they end by midni
       Wed 2027-01-06 00:00 to 06:00
       Wed 2027-01-06 22:00 to Thu 2027-01-07 06:00
     """
-  expect_week(crew, listed)
+  expect_printed(crew, one_week, listed)
 }
 
 test "a line's last date isn't taken as its exclusion's" with scenarios {
@@ -280,7 +262,7 @@ test "names and dates that only look like slips are accepted" with scenarios {
       Fri 2027-01-08 22:00 to Sat 2027-01-09 02:00
       Sat 2027-01-09 03:00 to 06:00
     """
-  expect_week(crew, listed)
+  expect_printed(crew, one_week, listed)
 }
 
 test "\"Friday night\" is noticed on a shift that's joined from two lines" with scenarios {
