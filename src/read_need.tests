@@ -1,3 +1,5 @@
+import server/scenarios
+import ./command { expect_printed, one_week, run_on }
 import ./helpers { mistakes_in, refusal }
 import ./roster { read_roster }
 
@@ -88,4 +90,29 @@ test "a need's colon isn't taken for a time's" {
 test "a need is never away" {
   expect mistakes_in("need 2: every day, all day\nneed 2: Away 2027-01-08")
     == "2 [Away] a need can't be `away`: add `, except` to the line that gives it"
+}
+
+test "the list leaves needs out" with scenarios {
+  crew = """
+    need 1: every Monday through Friday, 9am to 5pm, except noon to 1pm, except Wednesday
+    Needham: every Monday through Friday, 9am to noon
+    Eve: every day, 1pm to 5pm, except Wednesday
+    """
+  printed = """
+    Needham
+      Wed 2027-01-06 09:00 to 12:00
+      Thu 2027-01-07 09:00 to 12:00
+
+    Eve
+      Thu 2027-01-07 13:00 to 17:00
+    """
+  expect_printed(crew, "--from 2027-01-06 --to 2027-01-07", printed)
+}
+
+test "a slip in a need's name is refused, and doesn't fill the gap" with scenarios {
+  (first_line, slip, option) = each(("need 1", "need2", " --gaps"), ("Ana", "Needs-2", ""))
+  crew = "{first_line}: every Friday, 6pm to 10pm\n{slip}: every Friday, 6pm to 10pm\n"
+  ended = run_on(crew, "{one_week}{option}")
+  expect ended.exit_code == 1 and ended.stdout.is_empty()
+  expect ended.stderr.starts_with("-:2:1: expected `need` and a number")
 }

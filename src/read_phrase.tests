@@ -1,3 +1,5 @@
+import server/scenarios
+import ./command { expect_printed, expect_refused_at, one_week }
 import ./helpers { refusal, shifts_in }
 
 test "a phrase needs its hours, and nothing after them is ignored" {
@@ -118,4 +120,39 @@ test "an exclusion's dates are its own if hours follow them" {
 test "a stray word beside an exclusion's last date is the mistake" {
   exclusion = each("Saturday only ending 2027-01-31", "Saturday ending 2027-01-31 only")
   expect refusal("every day, all day, except {exclusion}").starts_with("[only] expected `, except`")
+}
+
+test "a weekend away isn't taken for three nights" with scenarios {
+  crew = """
+    need 1: every Saturday, 9am to 5pm
+    Ana: every Saturday, 9am to 5pm
+    Ana: away 2027-01-08 through 2027-01-10 from 6pm to 9am
+    """
+  expect_refused_at("3:22", crew)
+}
+
+test "hours repeat over a range that's named or offered, or if they end by midnight"
+    with scenarios {
+  crew = """
+    the visit = 2027-01-08 through 2027-01-09
+    Ana: every Friday through Sunday, 8am to 8pm
+    Ana: away the visit from 6pm to 9am
+    Ben: 2027-01-05 through 2027-01-06, 10pm to 6am
+    Ben: away 2027-01-04 through 2027-01-05 from 6pm to midnight
+    """
+  listed = """
+    Ana
+      Fri 2027-01-08 08:00 to 18:00
+      Sat 2027-01-09 09:00 to 18:00
+      Sun 2027-01-10 09:00 to 20:00
+
+    Ben
+      Wed 2027-01-06 00:00 to 06:00
+      Wed 2027-01-06 22:00 to Thu 2027-01-07 06:00
+    """
+  expect_printed(crew, one_week, listed)
+}
+
+test "a line's last date isn't taken as its exclusion's" with scenarios {
+  expect_refused_at("1:49", "Ana: every Friday, 10pm to 6am, except Saturday ending 2026-12-31\n")
 }

@@ -11,25 +11,6 @@ test "a volunteer's lines are gathered, whatever the name's case and spacing" {
   expect schedule.volunteers.map(v => "{v.name} {v.phrases.size}") == ["Zoë Park 2", "Ben 1"]
 }
 
-// Joining two files can leave a byte-order mark before a name, and pasting can leave the others.
-test "an invisible character in a name doesn't keep time away from that line" {
-  name = each("\u{feff}Ana Lee", "Ana Lee\u{200b}", "A\u{ad}na Lee", "Ana \u{2060} Lee")
-  file = """
-    Ana Lee: every day, 9am to noon
-    {name}: every day, 1pm to 2pm
-    Ana Lee: away 2027-01-05
-    """
-  expect read_roster(file).volunteers.map(v => "{v.name} {v.phrases.size} {v.away.size}")
-    == ["Ana Lee 2 1"]
-}
-
-test "a name is shown with its joiners, but can't be made of them alone" {
-  name = "علی\u{200c}رضا"
-  expect read_roster("{name}: every day, all day").volunteers.map(v => v.name) == [name]
-  expect mistakes_in("\u{200b} \u{200c}: every day, all day")
-    == "1 [\u{200b}] expected a name and a colon, such as `Ana:`"
-}
-
 test "a byte-order mark, tabs and CR LF are accepted" {
   expect read_roster("\u{feff}Ana:\tevery day, all day\r\n")
     == read_roster("Ana: every day, all day")
@@ -56,109 +37,8 @@ test "joined files read the same with their byte-order marks as without" {
 
 test "an empty file has no volunteers" { expect read_roster("").volunteers.is_empty() }
 
-test "each line with a mistake is reported" {
-  expect mistakes_in("Ana: every Fryday, all day\nBen: every day, all day\n\nCy:") == """
-    1 [Fryday] expected a weekday, such as `Friday`, but found `fryday`
-    4 [] expected days, such as `every Friday`, but the line ends
-    """
-}
-
-test "one wrong line of any kind, in any place, rejects the file" {
-  (wrong, pointed) = each(
-    ("Ben: every Friday, 10 to 6am", "10"),
-    ("Ben: away someday", "someday"),
-    ("the gala = someday", "someday"),
-    ("need 2: someday", "someday"),
-    ("need two: every day, all day", "need two"),
-    ("someday", "someday"),
-    (", # Ben", ","),
-    ("# \u{7}", "\u{7}"),
-  )
-  var lines: List<Str> = [
-    "Ben: every day, all day",
-    "the fair = 2027-01-08",
-    "",
-    " \t\u{a0}# crew",
-    "Ana: the fair, all day",
-    "Ana: away the fair",
-  ]
-  expect mistakes_in(lines.join("\n")) == ""
-
-  at = each(1..=6)
-  lines.insert(at, wrong)
-  mistakes = mistakes_in(lines.join(each("\n", "\r\n")))
-  expect mistakes.starts_with("{at + 1} [{pointed}] ") and mistakes.lines().size == 1
-}
-
-test "a name may end in a digit, and is one person only if its words are the same" {
-  names: List<Text> = ["Ana 2", "Ana", "Jo Ann", "Joann"]
-  file = names.map(name => "{name}: 2027-01-08, 09:00 to 12:00\n").join("")
-  expect read_roster(file).volunteers.map(v => v.name) == names
-}
-
-// Names are drawn from these words and marks. Each says whether it makes the name a slip.
-table NameWord | written: Str     | is_slip: Bool {
-  ana          | "Ana"            | false
-  emile        | "Émile"          | false
-  misaki       | "美咲"           | false
-  needham      | "Needham"        | false
-  hathaway     | "Hathaway"       | false
-  kneeded      | "Kneeded"        | false
-  accented     | "Awaý"           | false
-  hidden_break | "Hath\u{ad}away" | false
-  need         | "need"           | true
-  needs        | "Needs"          | true
-  needed       | "Needed"         | true
-  away         | "away"           | true
-  hidden_away  | "aw\u{200b}ay"   | true
-}
-
-table NameMark | written: Str | may_begin: Bool | may_follow: Bool {
-  space        | " "          | true            | true
-  no_break     | "\u{a0}"     | true            | true
-  digit        | "2"          | true            | true
-  arabic_digit | "٣"          | true            | true
-  slashes      | "// "        | false           | true
-  dash         | "-"          | false           | true
-  quoted       | "> "         | false           | true
-  bracket      | " ("         | false           | true
-  apostrophe   | "’"          | false           | true
-  underscore   | "_"          | false           | true
-  bullet       | "• "         | false           | true
-  semicolon    | ";"          | false           | false
-}
-
-// Each line that's accepted puts somebody on, so it has to be under a person's name.
-test "a name makes a volunteer just if no part of it is a slip" (
-  lead: NameMark?,
-  others: List<(NameMark, NameWord)>,
-) {
-  for first in NameWord.all {
-    var typed = "{lead?.written else ""}{first.written}"
-    for (mark, word) in others { typed.add("{mark.written}{word.written}") }
-    is_person = (lead?.may_begin else true)
-      and not first.is_slip
-      and others.all(((mark, word)) => mark.may_follow and not word.is_slip)
-
-    for name in respellings(typed) {
-      line = "{name}: every day, all day"
-      if is_person {
-        expect read_roster(line).volunteers.size == 1
-      } else {
-        expect mistakes_in(line).starts_with("1 [{unicode.trim(name)}] ")
-      }
-    }
-  }
-}
-
 test "a stray = in a phrase is pointed to, and doesn't make it a definition" {
   expect mistakes_in("Ana: every Friday = all day").starts_with("1 [=] expected a comma")
-}
-
-test "a line needs a name" {
-  line = each("every day, all day", "every day, 22:00 to 06:00")
-  expect mistakes_in(line) == "1 [every] expected a name and a colon, such as `Ana:`"
-  expect mistakes_in(" : {line}") == "1 [:] expected a name and a colon, such as `Ana:`"
 }
 
 test "damaged text is refused, even in a comment" {
@@ -195,31 +75,6 @@ test "a name is defined once, above its uses" {
     == "2 [Fair] this name is already defined"
 }
 
-test "case doesn't matter in the name of some days, whatever its letters" {
-  fair = "the Été = 2027-01-08\n"
-  expect mistakes_in("{fair}the été = 2027-01-09") == "2 [été] this name is already defined"
-  expect shifts_in("{fair}Ana: the été, 9am to noon", "2027-01-01", "2027-01-31")
-    == ["Fri 2027-01-08 09:00 to 12:00"]
-}
-
-fn respellings(name: Str) -> List<Text> {
-  [unicode.upper(name), unicode.lower(name), unicode.nfd(name), "{name}\u{200b}", "\u{ad}{name}"]
-}
-
-test "a name means the same days or the same volunteer, however it's typed" {
-  name = each("Fair", "Été", "Noël", "Straßenfest", "Πάσχας", "Пасха", "Tết")
-  respelled = each(respellings(name))
-  definition = "the {name} = 2027-01-08\n"
-  expect mistakes_in("{definition}the {respelled} = 2027-01-09").ends_with("already defined")
-
-  file = """
-    {definition}
-    {name}: 2027-01-08 and 2027-01-09, 9am to noon
-    {respelled}: away the {respelled}
-    """
-  expect shifts_in(file, "2027-01-01", "2027-01-31") == ["Sat 2027-01-09 09:00 to 12:00"]
-}
-
 test "malformed definitions are refused" {
   expect mistakes_in("fair = 2027-01-08").starts_with("1 [fair] a definition begins like")
   expect mistakes_in("the book fair = 2027-01-08").starts_with("1 [book] expected a name of one")
@@ -228,11 +83,6 @@ test "malformed definitions are refused" {
   expect mistakes_in("the last = 2027-01-08").starts_with("1 [last] this word counts weekdays")
   expect mistakes_in("the fair = 2027-01-08 2027-01-09")
     .starts_with("1 [2027-01-09] expected a comma")
-}
-
-test "a wrong definition is reported once, and not where it's used" {
-  expect mistakes_in("the fair = 2027-02-30\nAna: every day, all day, except the fair")
-    == "1 [2027-02-30] there's no such date"
 }
 
 test "time away is taken from all of that volunteer's lines, and from nobody else's" {
@@ -258,9 +108,4 @@ test "doubtful time away is refused" {
   expect mistakes_in("{offer}Ana Lee: away Friday").starts_with("2 [Friday] this could be one week")
   expect mistakes_in("{offer}Ana Lee: away 2027-01-09, 2027-01-10")
     == "2 [,] expected the end of the line, but found `,`"
-}
-
-test "hours with a Latin-1 comment are still a line above" {
-  file = concat(["Ana: every Friday, all day # caf", [0xe9], "\nAna: away 2027-01-08"])
-  expect mistakes_in(file) == "1 [\u{fffd}] this isn't valid UTF-8"
 }

@@ -1,3 +1,5 @@
+import server/scenarios
+import ./command { expect_printed, one_week }
 import ./helpers { between, shifts_in }
 
 test "a run is one shift, from its earliest start to its latest end" {
@@ -58,4 +60,105 @@ test "runs cross the ends of the widest span" {
     == "Sun 0000-12-31 22:00 to Mon 0001-01-01 03:00"
   expect shifts_in(file, "9998-12-31", "9998-12-31")[1]
     == "Thu 9998-12-31 22:00 to Fri 9999-01-01 03:00"
+}
+
+test "a shift that's carried on by another line is listed as one" with scenarios {
+  expect_printed(
+    "Ana: every Wednesday, 6pm to 10pm\nAna: 2027-01-06, 10pm to 1am\n",
+    one_week,
+    "Ana\n  Wed 2027-01-06 18:00 to Thu 2027-01-07 01:00",
+  )
+}
+
+test "a run can have many shifts, but only one volunteer's" with scenarios {
+  crew = """
+    Ben: every Tuesday, 3pm to 6pm
+    Chi: every Tuesday, 6pm to 9pm
+    BEN: every Tuesday and Thursday, 9am to noon
+    Ben: the first Tuesday of each month, 11am to 4pm
+    Ben: 2027-01-05, 4:30pm to 5pm
+    """
+  listed = """
+    Ben
+      Tue 2027-01-05 09:00 to 18:00
+      Thu 2027-01-07 09:00 to 12:00
+
+    Chi
+      Tue 2027-01-05 18:00 to 21:00
+    """
+  expect_printed(crew, one_week, listed)
+}
+
+test "shifts are joined at midnight, but not across a minute's break" with scenarios {
+  crew = """
+    Chi: every Friday, 6pm to midnight
+    Chi: every Saturday, 00:00 to 2am
+    Chi: every Saturday, 2:01am to 6am
+    """
+  listed = """
+    Chi
+      Fri 2027-01-08 18:00 to Sat 2027-01-09 02:00
+      Sat 2027-01-09 02:01 to 06:00
+    """
+  expect_printed(crew, one_week, listed)
+}
+
+test "a run of more than 24 hours is listed shift by shift" with scenarios {
+  crew = """
+    Dev: every Tuesday, 8am to 8pm
+    Dev: every Tuesday, 8pm to 8am
+    Eve: every Tuesday, 8am to 2pm
+    Eve: every Tuesday, 2pm to 8pm
+    Eve: every Tuesday, 8pm to 8:01am
+    Fay: every Wednesday and Thursday, all day
+    """
+  listed = """
+    Dev
+      Tue 2027-01-05 08:00 to Wed 2027-01-06 08:00
+
+    Eve
+      Tue 2027-01-05 08:00 to 14:00
+      Tue 2027-01-05 14:00 to 20:00
+      Tue 2027-01-05 20:00 to Wed 2027-01-06 08:01
+
+    Fay
+      Wed 2027-01-06 00:00 to 24:00
+      Thu 2027-01-07 00:00 to 24:00
+    """
+  expect_printed(crew, one_week, listed)
+}
+
+test "exclusions and time away are taken out before shifts are joined" with scenarios {
+  crew = """
+    Fay: every Wednesday and Thursday, all day, except noon to 1pm
+    Gus: every Friday, 6pm to 10pm, except 7pm to 8pm
+    Gus: 2027-01-08, 7pm to 11pm
+    Gus: away 2027-01-08 from 9pm to 9:30pm
+    """
+  listed = """
+    Fay
+      Wed 2027-01-06 00:00 to 12:00
+      Wed 2027-01-06 13:00 to Thu 2027-01-07 12:00
+      Thu 2027-01-07 13:00 to 24:00
+
+    Gus
+      Fri 2027-01-08 18:00 to 21:00
+      Fri 2027-01-08 21:30 to 23:00
+    """
+  expect_printed(crew, one_week, listed)
+}
+
+test "joining makes no difference to the cover" with scenarios {
+  crew = """
+    need 1: every Wednesday, 6pm to 2am
+    Ana: every Wednesday, 6pm to 10pm
+    Ana: 2027-01-06, 9pm to 1am
+    Needham: every Wednesday, 5pm to 6pm
+    """
+  printed = """
+    Wed 2027-01-06 17:00 to 18:00  need 0, have 1: Needham
+    Wed 2027-01-06 18:00 to Thu 2027-01-07 01:00  need 1, have 1: Ana
+    Thu 2027-01-07 01:00 to 02:00  need 1, have 0, short 1
+    """
+  expect_printed(crew, "{one_week} --cover", printed)
 }

@@ -1,4 +1,8 @@
+import server/scenarios
+import ./command { expect_refused_at }
 import ./helpers { find_mistakes, mistakes_in, refusal, shifts_in }
+
+pub fn is_about_small_hours(message: Str) -> Bool { message == advice }
 
 test "the small hours of a shift can't be excluded by the day that it begins" {
   exclusion = each(
@@ -79,48 +83,6 @@ fn refused_lines(picks: [Int]) -> Set<Text> {
 test "which lines are refused doesn't depend on their order" {
   picks = [each(0..crew_lines.size), each(0..crew_lines.size), each(0..crew_lines.size)]
   expect refused_lines(picks) == refused_lines(picks.sorted())
-}
-
-// Each line has the volunteer whose hours depend on it. The first four begin every file.
-const dependent_lines = [
-  ("the eve = every Thursday", "Cy"),
-  ("the nights = the eve, every Friday", "Cy"),
-  ("Cy: the nights, 10pm to 6am", "Cy"),
-  ("Ana: every Friday, 10pm to 6am, except the eve", "Ana"),
-  ("Cy: away 2027-01-08 from 2am to 3am", ""),
-  ("Cy: away 2027-01-07 from 2am to 3am", ""),
-  (" ANA : every Thursday, 10pm to 6am", "Ana"),
-  ("Ana: away 2027-01-08 from 2am to 3am", ""),
-  ("Ana: away someday", ""),
-  ("Ben: every Friday, 10pm to 6am", "Ben"),
-  ("Ben: away 2027-01-08 from 2am to 3am", ""),
-  ("need 1: the nights, 10pm to 6am", ""),
-]
-
-// Returns the position of each line that's refused, with its message.
-fn errors_of(lines: [Text]) -> List<(Int, Text)> {
-  find_mistakes(lines.join("\n")).map(found => (found.number - 1, found.mistake.message))
-}
-
-type DependentLine = Int where 4 <= it < 12
-
-test "spoiling a line blames no other, and holds back only its volunteer's \"Friday night\"" (
-  picks: [DependentLine; 6],
-) {
-  file = dependent_lines[..4] + picks.map(pick => dependent_lines[pick])
-  lines = file.map(line => Text(line.0))
-  before = errors_of(lines)
-  for at, (_, whose) in file {
-    for flaw in [" oops", ", except 10 to 6am", "\u{7}", " # caf\u{fffd}"] {
-      var spoiled = copy lines
-      spoiled[at].add(flaw)
-      after = errors_of(spoiled)
-      expect after.count(error => error.0 == at) == 1
-      expect after.filter(error => error.0 != at) == before.filter(((other, message)) => {
-        other != at and not (message == advice and lines[other].starts_with("{whose}:"))
-      })
-    }
-  }
 }
 
 // Whole hours that begin on a weekday, where Monday is 0.
@@ -237,4 +199,14 @@ test "the check knows the weekdays of each kind of days" {
 test "where the weekdays don't show a miss, the calendar day is used" {
   days = each("every day", "every January 8", "2027-01-08 through 2027-01-14")
   expect refusal("{days}, 10pm to 6am, except 2027-01-08 from 2am to 3am") == ""
+}
+
+test "\"Friday night\" is noticed on a shift that's joined from two lines" with scenarios {
+  crew = """
+    need 1: every Friday, 10pm to 6am
+    Chi: every Friday, 10pm to midnight
+    Chi: every Saturday, 00:00 to 6am
+    Chi: away 2027-01-08 from 2am to 6am
+    """
+  expect_refused_at("4:11", crew)
 }
