@@ -43,21 +43,21 @@ pub data MonthDay { month: time.Month, day: time.Day }
 
 MonthDay is Ordered
 
-// The same dates in every year. It runs across New Year's if `last` is earlier than `first`.
+// The same dates in every year. It crosses New Year's if `last` is earlier than `first`.
 pub data Season { first: MonthDay, last: MonthDay }
 
 // A number that puts dates in order, such as 2027_12_24. The date needn't exist in that year.
 spec fn MonthDay.in_year(self, year: Int) -> Int { year * 1_00_00 + @month * 1_00 + @day }
 
-// The date is in the run that begins in this year, which lasts until `last` next comes.
-spec fn Season.runs_over(self, year: Int, date: Date) -> Bool {
+// The date is in the range that begins in this year, which lasts until `last` next comes.
+spec fn Season.includes_from(self, year: Int, date: Date) -> Bool {
   begins = @first.in_year(year)
   ends = @last.in_year(if @last.in_year(year) < begins { year + 1 } else { year })
   begins <= MonthDay { month: date.month, day: date.day }.in_year(date.year) <= ends
 }
 
 fn Season.includes(self, date: Date) -> Bool {
-  claim result == (@runs_over(date.year, date) or @runs_over(date.year - 1, date))
+  claim result == (@includes_from(date.year, date) or @includes_from(date.year - 1, date))
 
   day = MonthDay { month: date.month, day: date.day }
   if @first <= @last { @first <= day <= @last } else { @first <= day or day <= @last }
@@ -123,7 +123,7 @@ pub proof fn alternate_weeks_keep_their_rhythm(pattern: Pattern, day: DayNumber,
 // Take December 24 through January 1. Counting day by day, it's on from one year's December 24
 // until the next January 1, with no break at New Year's, and then off until December 24 comes
 // again.
-pub proof fn a_season_is_one_unbroken_run(
+pub proof fn a_season_is_one_unbroken_range(
   season: Season,
   begins: Date,
   ends: Date,

@@ -59,7 +59,7 @@ pub fn Cover.new(schedule: Schedule, span: Span) -> Cover {
   claim result.now() == span.interval().start
 
   start = span.interval().start
-  crew = Sweep(schedule.volunteers.map(volunteer => volunteer.shifts(span)), start)
+  crew = Sweep(schedule.volunteers.map(volunteer => volunteer.unjoined_shifts(span)), start)
   needs = Sweep(schedule.needs.map(need => need.phrase.shifts(span)), start)
   Cover { schedule, span, crew, needs }
 }

@@ -1,6 +1,6 @@
 import time { Date }
 import ./intervals { Interval }
-import ./report { shift_text }
+import ./report { interval_text }
 import ./roster { LineMistake, Rejected, read_roster }
 import ./runs { listed_shifts }
 import ./schedule { Span }
@@ -36,5 +36,5 @@ pub fn day_of(date: Str) -> Int { (Date.parse(date) else panic("not a date")).da
 pub fn shifts_in(file: Str, first: Str, last: Str) -> List<Text> {
   volunteer = read_roster(file).volunteers.first() else return []
   listed_shifts(volunteer, Span { first: day_of(first), last: day_of(last) })
-    .map(shift => shift_text(shift))
+    .map(shift => interval_text(shift))
 }

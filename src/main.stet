@@ -47,7 +47,7 @@ fn print_shifts(volunteers: [Volunteer], span: AskedSpan) {
       add("{volunteer.name}\n")
       shifts = listed_shifts(volunteer, span)
       if shifts.is_empty() { add("  no shifts\n") }
-      for shift in shifts { add("  {report.shift_text(shift)}\n") }
+      for shift in shifts { add("  {report.interval_text(shift)}\n") }
     }
   )
 }

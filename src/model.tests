@@ -46,25 +46,25 @@ type ModelHours =
   | twenty_four_hour(ModelTime, ModelTime)
 
 // The first and last of some weekdays, or of some dates.
-type WeekdayRun = (InWeek, InWeek)
-type DateRun = (At, At)
+type WeekdayRange = (InWeek, InWeek)
+type DateRange = (At, At)
 
 // Each case has the first item of an `and` list, and then the others.
 type Repeat =
   | every_day
-  | weekdays(WeekdayRun, List<WeekdayRun>)
+  | weekdays(WeekdayRange, List<WeekdayRange>)
   | of_month(InMonth, List<InMonth>, InWeek)
-  | seasons(DateRun, List<DateRun>)
+  | seasons(DateRange, List<DateRange>)
 
 data Bounds { starting: At?, ending: At? }
 
-// The first run begins on the starting date's weekday, and has `more` days after that one.
-data Alternate { starting: At, more: InWeek, others: List<WeekdayRun>, ending: At? }
+// The first range begins on the starting date's weekday, and has `more` days after that one.
+data Alternate { starting: At, more: InWeek, others: List<WeekdayRange>, ending: At? }
 
 type Days =
   | repeating(Repeat, Bounds)
   | every_other(Alternate)
-  | dates(DateRun, List<DateRun>)
+  | dates(DateRange, List<DateRange>)
   | named(Days, List<Days>)  // These go in a definition, which may use other names.
 
 data Time { days: Days, hours: ModelHours }
@@ -75,28 +75,30 @@ fn date_text(at: Int) -> Text {
   "{date.year}-{date.month.zero_pad(2)}-{date.day.zero_pad(2)}"
 }
 
-fn run_text(first: Str, last: Str) -> Text {
+fn range_text(first: Str, last: Str) -> Text {
   if first == last { first } else { "{first} through {last}" }
 }
 
-// The run may go round the end of the week or the year.
-fn is_in_run(run: (Int, Int), position: Int) -> Bool {
-  (first, last) = run
+// The range may go round the end of the week or the year.
+fn is_in_range(range: (Int, Int), position: Int) -> Bool {
+  (first, last) = range
   if first <= last { first <= position <= last } else { not (last < position < first) }
 }
 
-// Leaves out each run that repeats a weekday, since that's refused.
-fn distinct_runs(first: WeekdayRun, others: [WeekdayRun]) -> List<WeekdayRun> {
-  var runs: List<WeekdayRun> = [first]
-  for run in others {
-    if not runs.any(kept => is_in_run(kept, run.0) or is_in_run(run, kept.0)) { runs.push(run) }
+// Leaves out each range that repeats a weekday, since that's refused.
+fn distinct_ranges(first: WeekdayRange, others: [WeekdayRange]) -> List<WeekdayRange> {
+  var ranges: List<WeekdayRange> = [first]
+  for range in others {
+    if not ranges.any(kept => is_in_range(kept, range.0) or is_in_range(range, kept.0)) {
+      ranges.push(range)
+    }
   }
 
-  runs
+  ranges
 }
 
-fn weekdays_text(runs: [WeekdayRun]) -> Text {
-  runs.map(run => run_text(weekday_names[run.0], weekday_names[run.1])).join(" and ")
+fn weekdays_text(ranges: [WeekdayRange]) -> Text {
+  ranges.map(range => range_text(weekday_names[range.0], weekday_names[range.1])).join(" and ")
 }
 
 fn yearly_text(at: Int) -> Text { "{calendar_days[at].month_name} {calendar_days[at].day}" }
@@ -104,14 +106,15 @@ fn yearly_text(at: Int) -> Text { "{calendar_days[at].month_name} {calendar_days
 fn Repeat.written(self) -> Text {
   match self {
     :every_day => "every day"
-    :weekdays(first, others) => "every {weekdays_text(distinct_runs(first, others))}"
+    :weekdays(first, others) => "every {weekdays_text(distinct_ranges(first, others))}"
     :of_month(first, others, weekday) => {
       counts = Set.of(others + [first]).keys().map(nth => Text(ordinal_names[nth]))
       "the {counts.join(" and ")} {weekday_names[weekday]} of each month"
     }
     :seasons(first, others) => {
-      runs = (others + [first]).map(run => run_text(yearly_text(run.0), yearly_text(run.1)))
-      "every {runs.join(" and ")}"
+      ranges =
+        (others + [first]).map(range => range_text(yearly_text(range.0), yearly_text(range.1)))
+      "every {ranges.join(" and ")}"
     }
   }
 }
@@ -121,7 +124,7 @@ fn Repeat.has_day(self, at: Int) -> Bool {
   match self {
     :every_day => true
     :weekdays(first, others) =>
-      distinct_runs(first, others).any(run => is_in_run(run, date.weekday))
+      distinct_ranges(first, others).any(range => is_in_range(range, date.weekday))
     :of_month(first, others, weekday) => {
       if date.weekday != weekday { return false }
       alike = calendar_days.filter(other => other.month == date.month and other.weekday == weekday)
@@ -129,7 +132,7 @@ fn Repeat.has_day(self, at: Int) -> Bool {
         (if ordinal_names[nth] == "last" { alike.last() } else { alike.get(nth) }) == date
       })
     }
-    :seasons(first, others) => (others + [first]).any(run => is_in_run(run, at))
+    :seasons(first, others) => (others + [first]).any(range => is_in_range(range, at))
   }
 }
 
@@ -154,16 +157,16 @@ fn Alternate.bounds(self) -> Bounds { Bounds { starting: @starting, ending: @end
 
 fn Alternate.first_day(self) -> Int { min(@starting, @ending else @starting) }
 
-fn Alternate.runs(self) -> List<WeekdayRun> {
+fn Alternate.ranges(self) -> List<WeekdayRange> {
   first = calendar_days[@first_day()].weekday
-  distinct_runs((first, (first + @more) % 7), @others)
+  distinct_ranges((first, (first + @more) % 7), @others)
 }
 
 fn Alternate.has_day(self, at: Int) -> Bool {
   if not @bounds().has_day(at) { return false }
   for week_start in @first_day()..=at by 14 {
     if at < week_start + 7 {
-      return @runs().any(run => is_in_run(run, calendar_days[at].weekday))
+      return @ranges().any(range => is_in_range(range, calendar_days[at].weekday))
     }
   }
 
@@ -176,9 +179,9 @@ type Definitions = List<Text>
 fn Days.written(self, edit definitions: Definitions) -> Text {
   match self {
     :repeating(repeat, bounds) => repeat.written() + bounds.written()
-    :every_other(weeks) => "every other {weekdays_text(weeks.runs())}{weeks.bounds().written()}"
+    :every_other(weeks) => "every other {weekdays_text(weeks.ranges())}{weeks.bounds().written()}"
     :dates(first, others) => (others + [first])
-      .map(((a, b)) => run_text(date_text(min(a, b)), date_text(max(a, b))))
+      .map(((a, b)) => range_text(date_text(min(a, b)), date_text(max(a, b))))
       .join(" and ")
     :named(first, others) => {
       definition = (others + [first]).map(days => days.written(edit definitions)).join(", ")
@@ -311,21 +314,21 @@ fn model_pieces(line: Line, away: [Time]) -> List<(Int, Int)> {
     }
   }
 
-  var runs = List<(Int, Int)>()
+  var pieces = List<(Int, Int)>()
   for at in 0..calendar_days.size {
     if not line.offered.days.has_day(at) { continue }
     (start, end) = line.offered.hours.on(at)
     for minute in start..end {
       if not is_free[minute] { continue }
       if minute > start and is_free[minute - 1] {
-        runs[runs.size - 1].1 += 1
+        pieces[pieces.size - 1].1 += 1
       } else {
-        runs.push((minute, minute + 1))
+        pieces.push((minute, minute + 1))
       }
     }
   }
 
-  runs
+  pieces
 }
 
 fn model_text(start: Int, end: Int) -> Text {
@@ -596,20 +599,20 @@ fn ModelMinute.written(self, start: Int, end: Int) -> Text {
 // The minutes are the span's, and `first` is its first day.
 fn model_cover(crew: [ModelVolunteer], minutes: [ModelMinute], first: Int) -> CommandResult {
   var stdout = "", start = first * 1440
-  for run in minutes.chunks_by(minute => minute) {
+  for stretch in minutes.chunks_by(minute => minute) {
     var names = List<Text>()
     for position, volunteer in crew {
-      if ((run[0].who >> position) & 1) == 1 { names.push(volunteer.name) }
+      if ((stretch[0].who >> position) & 1) == 1 { names.push(volunteer.name) }
     }
 
-    counts = run[0].written(start, start + run.size)
+    counts = stretch[0].written(start, start + stretch.size)
     if not names.is_empty() {
       stdout.add("{counts}: {names.join("; ")}\n")
-    } else if run[0].need > 0 {
+    } else if stretch[0].need > 0 {
       stdout.add("{counts}\n")
     }
 
-    start += run.size
+    start += stretch.size
   }
 
   CommandResult { stdout: if stdout.is_empty() { "nothing needed or offered\n" } else { stdout } }
@@ -620,9 +623,12 @@ fn model_gaps(minutes: [ModelMinute], first: Int) -> CommandResult {
   if total == 0 { return CommandResult { stdout: "no gaps\n" } }
 
   var stdout = "", start = first * 1440
-  for run in minutes.chunks_by(minute => (minute.need, minute.have())) {
-    if run[0].short() > 0 { stdout.add("{run[0].written(start, start + run.size)}\n") }
-    start += run.size
+  for stretch in minutes.chunks_by(minute => (minute.need, minute.have())) {
+    if stretch[0].short() > 0 {
+      stdout.add("{stretch[0].written(start, start + stretch.size)}\n")
+    }
+
+    start += stretch.size
   }
 
   stdout.add("volunteer time short: {total / 60}h {(total % 60).zero_pad(2)}m\n")

@@ -16,7 +16,7 @@ fn read_weekday(edit words: Words) -> Weekday {
 }
 
 // Reads "Friday" or "Friday through Monday".
-fn read_weekday_run(edit words: Words) -> List<Weekday> {
+fn read_weekday_range(edit words: Words) -> List<Weekday> {
   first = read_weekday(edit words)
   if not words.eat("through") { return [first] }
 
@@ -26,12 +26,12 @@ fn read_weekday_run(edit words: Words) -> List<Weekday> {
     fail last_word.mistake("this could be one day or the whole week")
   }
 
-  var run = List<Weekday>()
+  var range = List<Weekday>()
   for step in 0..=(Int(last) - Int(first)).floor_mod(7) {
-    run.push(Weekday.all[(Int(first) + step) % 7])
+    range.push(Weekday.all[(Int(first) + step) % 7])
   }
 
-  run
+  range
 }
 
 // Returns the weekdays in the order that they're written.
@@ -39,7 +39,7 @@ fn read_weekdays(edit words: Words) -> List<Weekday> {
   var weekdays = List<Weekday>()
   loop {
     first_word = words.peek()
-    for weekday in read_weekday_run(edit words) {
+    for weekday in read_weekday_range(edit words) {
       if weekdays.has(weekday) {
         fail Mistake { spot: words.since(first_word), message: "this repeats a weekday" }
       }

@@ -12,19 +12,19 @@ fn day_text(day: Int) -> Text { "{weekday_of(day).short_name} {Date.from_day_num
 
 fn clock_text(minute: Int) -> Text { "{(minute / 60).zero_pad(2)}:{(minute % 60).zero_pad(2)}" }
 
-// A shift that stops at midnight ends at 24:00, so it only names a day that it has time in.
-pub fn shift_text(shift: Interval) -> Text {
-  first_day = shift.start.floor_div(minutes_per_day)
-  last_day = (shift.end - 1).floor_div(minutes_per_day)
-  start = clock_text(shift.start - first_day * minutes_per_day)
-  end = clock_text(shift.end - last_day * minutes_per_day)
+// Time that stops at midnight ends at 24:00, so it only names a day that it has time in.
+pub fn interval_text(when: Interval) -> Text {
+  first_day = when.start.floor_div(minutes_per_day)
+  last_day = (when.end - 1).floor_div(minutes_per_day)
+  start = clock_text(when.start - first_day * minutes_per_day)
+  end = clock_text(when.end - last_day * minutes_per_day)
   if first_day == last_day { return "{day_text(first_day)} {start} to {end}" }
   "{day_text(first_day)} {start} to {day_text(last_day)} {end}"
 }
 
 fn counts_text(when: Interval, need: Int, have: Int) -> Text {
   short = if have < need { ", short {need - have}" } else { "" }
-  "{shift_text(when)}  need {need}, have {have}{short}"
+  "{interval_text(when)}  need {need}, have {have}{short}"
 }
 
 pub fn stretch_text(stretch: Stretch, volunteers: [Volunteer]) -> Text {

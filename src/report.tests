@@ -26,7 +26,7 @@ fn lays_out(file: Str) -> Bool {
 
   span = Span { first: day_of("2027-01-01"), last: day_of("2027-01-12") }
   for volunteer in schedule.volunteers {
-    for shift in listed_shifts(volunteer, span) { expect shift_text(shift).contains(" to ") }
+    for shift in listed_shifts(volunteer, span) { expect interval_text(shift).contains(" to ") }
   }
 
   true

@@ -198,7 +198,7 @@ pub fn listed_shifts(volunteer: Volunteer, span: AskedSpan) -> List<Interval> {
   // A run may go on outside the span. A day on each side is enough to find its ends, or to see that
   // it's too long.
   wider = Span { first: span.first - 1, last: span.last + 1 }
-  shifts = volunteer.shifts(wider)
+  shifts = volunteer.unjoined_shifts(wider)
   var listed = join_short_runs(shifts)
   prove every shift: Interval {
     if shift.overlaps(span.interval()) { listed.has(shift) == is_listed(volunteer, shift) }

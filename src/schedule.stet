@@ -209,7 +209,8 @@ fn in_order_without_repeats(take shifts: List<Interval>) -> List<Interval> {
 }
 
 // Returns, in order, each shift that has any of its time in the span. None is cut to fit the span.
-pub fn Volunteer.shifts(self, span: Span) -> List<Interval> {
+// They aren't joined yet, so they may overlap or touch. `listed_shifts` joins them.
+pub fn Volunteer.unjoined_shifts(self, span: Span) -> List<Interval> {
   // Every minute that was offered is staffed.
   claim every minute: Int {
     if span.covers(minute) and @is_available(minute) { any_covers(result, minute) }

@@ -25,22 +25,22 @@ fn offering(slots: [Slot]) -> Volunteer {
 }
 
 test "a weekly shift comes once a week" {
-  expect offering([weekly(:monday, 9, 13)]).shifts(span(1, 17))
+  expect offering([weekly(:monday, 9, 13)]).unjoined_shifts(span(1, 17))
     == [shift(4, 9, 13), shift(11, 9, 13)]
 }
 
 test "an overnight shift is listed whole in a span that has either of its days" {
   day = each(8, 9)
-  expect offering([weekly(:friday, 22, 30)]).shifts(span(day, day)) == [shift(8, 22, 30)]
+  expect offering([weekly(:friday, 22, 30)]).unjoined_shifts(span(day, day)) == [shift(8, 22, 30)]
 }
 
 test "a shift that ends as the span begins isn't in it" {
-  expect offering([weekly(:friday, 22, 24)]).shifts(span(9, 14)).is_empty()
+  expect offering([weekly(:friday, 22, 24)]).unjoined_shifts(span(9, 14)).is_empty()
 }
 
 test "until they're joined, overlapping shifts are separate and in order, and none is repeated" {
   volunteer = offering([weekly(:monday, 12, 15), weekly(:monday, 9, 13), weekly(:monday, 12, 15)])
-  expect volunteer.shifts(span(4, 4)) == [shift(4, 9, 13), shift(4, 12, 15)]
+  expect volunteer.unjoined_shifts(span(4, 4)) == [shift(4, 9, 13), shift(4, 12, 15)]
 }
 
 test "the days that can be asked for run from the year 1 to the year 9998" {
