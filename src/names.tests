@@ -172,3 +172,17 @@ test "a name means the same days or the same volunteer, however it's typed" {
     """
   expect shifts_in(file, "2027-01-01", "2027-01-31") == ["Sat 2027-01-09 09:00 to 12:00"]
 }
+
+test "joined files may spell one volunteer's name in several ways" with scenarios {
+  crew = "\u{feff}Zoë  Park: every Monday, 9am to noon\r\n"
+    + "\u{feff}# The second file\r\n"
+    + "ZOË PARK: every Tuesday, 9am to noon # since May\r\n"
+    + "zoë park\u{200b}: away 2027-01-04 from 10am to 11am\r\n"
+  listed = """
+    Zoë Park
+      Mon 2027-01-04 09:00 to 10:00
+      Mon 2027-01-04 11:00 to 12:00
+      Tue 2027-01-05 09:00 to 12:00
+    """
+  expect_printed(crew, one_week, listed)
+}

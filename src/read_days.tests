@@ -1,3 +1,5 @@
+import server/scenarios
+import ./command { expect_printed }
 import ./helpers { refusal, shifts_in }
 
 fn weekdays_of(text: Str) -> Text {
@@ -179,4 +181,37 @@ test "alternate weeks can't start on any other weekday, even one that's named" {
   days = each("Monday", "Monday and Thursday", "Monday through Sunday")
   date = "2027-01-{each(5..11).zero_pad(2)}"
   expect refusal("every other {days} starting {date}, all day").starts_with("[{date}] this is a ")
+}
+
+test "last and fifth weekdays and February 29 are listed in a leap year" with scenarios {
+  crew = """
+    Ben: the last Tuesday of each month, 6pm to 9pm
+    Chi: the fifth Friday of each month, 22:00 to 06:00
+    Dev: every Feb 29, all day
+    """
+  listed = """
+    Ben
+      Tue 2028-01-25 18:00 to 21:00
+      Tue 2028-02-29 18:00 to 21:00
+      Tue 2028-03-28 18:00 to 21:00
+
+    Chi
+      Fri 2027-12-31 22:00 to Sat 2028-01-01 06:00
+      Fri 2028-03-31 22:00 to Sat 2028-04-01 06:00
+
+    Dev
+      Tue 2028-02-29 00:00 to 24:00
+    """
+  expect_printed(crew, "--from 2028-01-01 --to 2028-03-31", listed)
+}
+
+test "alternate weekends may end partway through one" with scenarios {
+  crew = "Ana: every other Saturday and Sunday starting 2026-12-12 ending 2027-01-09, 10pm to 6am\n"
+  listed = """
+    Ana
+      Sat 2026-12-26 22:00 to Sun 2026-12-27 06:00
+      Sun 2026-12-27 22:00 to Mon 2026-12-28 06:00
+      Sat 2027-01-09 22:00 to Sun 2027-01-10 06:00
+    """
+  expect_printed(crew, "--from 2026-12-27 --to 2027-01-31", listed)
 }

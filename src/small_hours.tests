@@ -1,5 +1,5 @@
 import server/scenarios
-import ./command { expect_refused_at }
+import ./command { expect_printed, expect_refused_at }
 import ./helpers { find_mistakes, mistakes_in, refusal, shifts_in }
 
 pub fn is_about_small_hours(message: Str) -> Bool { message == advice }
@@ -209,4 +209,16 @@ test "\"Friday night\" is noticed on a shift that's joined from two lines" with 
     Chi: away 2027-01-08 from 2am to 6am
     """
   expect_refused_at("4:11", crew)
+}
+
+test "an `except` is checked against its own line alone, and never a run" with scenarios {
+  crew = """
+    Chi: every Friday, 10pm to midnight, except Friday from 2am to 3am
+    Chi: every Saturday, 00:00 to 6am
+    """
+  listed = """
+    Chi
+      Fri 2027-01-08 22:00 to Sat 2027-01-09 06:00
+    """
+  expect_printed(crew, "--from 2027-01-09 --to 2027-01-09", listed)
 }

@@ -4,7 +4,7 @@ import ./drawn { Time }
 import ./drawn_file {
   Definitions, File, as_exclusion, as_time_off, is_range_of_nights, loose_bound,
 }
-import ./helpers { find_mistakes, refusal, shifts_in }
+import ./helpers { find_mistakes, mistakes_in, refusal, shifts_in }
 import ./read_phrase { friday_night }
 
 test "a range of nights is refused with both of its meanings" {
@@ -138,4 +138,53 @@ test "time off is refused just if it can be read in two ways" (time_off: Time) {
       expect refused.is_empty()
     }
   }
+}
+
+test "a night that's named `through` can split a shift" with scenarios {
+  crew = """
+    the through = 2027-01-08
+    Ana: every Friday, 10pm to 6am, except the through from 11pm to 5am
+    """
+  listed = """
+    Ana
+      Fri 2027-01-08 22:00 to 23:00
+      Sat 2027-01-09 05:00 to 06:00
+    """
+  expect_printed(crew, one_week, listed)
+}
+
+test "a stray word is reported ahead of the last date after it" with scenarios {
+  crew = "Ana: every day, all day, except Saturday only ending 2027-01-31\n"
+  expect_refused_at("1:42", crew)
+}
+
+// Describes the mistake in an exclusion, which may use days that are named after keywords.
+fn exclusion_refusal(exclusion: Str) -> Text {
+  file = """
+    the starting = 2027-01-08
+    the ending = every other Fri starting 2027-01-08
+    Ana: every Friday, 10pm to 6am, except {exclusion}
+    """
+  mistakes_in(file).trim_prefix("3 ")
+}
+
+test "a stray `through` after overnight hours gets the advice for a range" {
+  night = each("10pm to 6am", "Friday from 10pm to 6am")
+  expect exclusion_refusal("{night} {each("", "and on ")}through Sunday")
+    .starts_with("[through] with hours that go past midnight")
+  expect exclusion_refusal("{night} the through").starts_with("[the] expected `, except`")
+}
+
+test "stray dates get the advice for a last date, unless they start alternate weeks again" {
+  weeks = "every other Fri starting 2027-01-08"
+  (exclusion, begins) = each(
+    ("the ending 2027-02-01", "[ending] this could limit"),
+    ("the starting 2027-02-01 ending 3/1", "[starting] this could limit"),
+    ("the ending starting 2027-02-01", "[starting] this could limit"),
+    ("Sat ending 2027-03-01 starting 2027-02-01", "[starting] this could limit"),
+    ("{weeks} from all day ending 2027-03-01", "[ending] this could limit"),
+    ("{weeks} STARTING 2027-02-01 ending 2027-03-01", "[STARTING] expected `, except`"),
+    ("the ending from all day 2027-02-01", "[2027-02-01] expected `, except`"),
+  )
+  expect exclusion_refusal(exclusion).starts_with(begins)
 }

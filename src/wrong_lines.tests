@@ -1,6 +1,6 @@
 // Each wrong line is reported, and no other line is blamed for it.
 import server/scenarios
-import ./command { expect_refused_at }
+import ./command { expect_refused_at, one_week, run_on }
 import ./helpers { find_mistakes, mistakes_in }
 import ./small_hours { is_about_small_hours }
 
@@ -99,4 +99,25 @@ test "spoiling a line blames no other, and holds back only its volunteer's \"Fri
       })
     }
   }
+}
+
+test "a wrong definition still takes its name" with scenarios {
+  crew = """
+    the fair = 2027-02-30
+    Ana: the fair, 10pm to 6am
+    the Fair = 2027-02-27
+    """
+  ended = run_on(crew, one_week)
+  expect ended.exit_code == 1 and ended.stdout.is_empty() and ended.stderr.contains("-:3:5: ")
+  expect mistakes_in(crew)
+    == "1 [2027-02-30] there's no such date\n3 [Fair] this name is already defined"
+}
+
+test "an `except` is still checked against the days that are known, beside a wrong definition" {
+  file = """
+    the fair = someday
+    the nights = the fair, every Friday
+    Ana: the nights, 10pm to 6am, except Friday from 2am to 3am
+    """
+  expect find_mistakes(file).map(found => found.number) == [1, 3]
 }
