@@ -1,7 +1,8 @@
 // Reads days, such as "every Monday and Friday".
 import time { Date, DayNumber }
 import ./calendar { MonthDay, Ordinal, Pattern, Rhythm, Season, Weekday, weekday_of }
-import ./words { Mistake, Word, Words, name_key }
+import ./names { name_key }
+import ./words { Mistake, Word, Words }
 
 // The days that lines such as "the holidays = ..." have defined, by `name_key`.
 pub type NamedDays = Map<Text, List<Pattern>>

@@ -1,36 +1,26 @@
 // Reads a line such as "need 2: every Friday, 6pm to 8am".
-import unicode
+import ./names { Name }
 import ./read_days { NamedDays }
 import ./read_phrase { read_phrase }
 import ./schedule { Need, NeedCount }
-import ./words { Mistake, Spot, Words, name_key }
+import ./words { Words }
 
-// Slips such as "needs 2", "need two" and "need2" count, so that they're refused and don't become
-// volunteers.
-pub fn is_meant_as_need(name: Str) -> Bool {
-  key = name_key(name)
-  (first_letters, _) = unicode.split_prefix_where(key, c => unicode.is_letter(c))
-  first_letters == "need" or first_letters == "needs"
-}
-
-fn count_in(name: Str) -> NeedCount? {
-  key = name_key(name)
-  digits = try key.strip_prefix("need ")
+fn count_in(name: Name) -> NeedCount? {
+  digits = try name.key.strip_prefix("need ")
   NeedCount.of(try digits.parse_digits(10))
 }
 
 // The name is what came before the colon, and the words are what follows it.
-pub fn read_need(name: Str, name_spot: Spot, edit words: Words, named: NamedDays) -> Need {
+pub fn read_need(name: Name, edit words: Words, named: NamedDays) -> Need {
   // The need is just what was read.
   claim if succeeds { count_in(name) == result.count and read_phrase returned _ }
   claim if succeeds {
     every read_phrase returned phrase { result.phrase == phrase }
   }
 
-  count = count_in(name) else fail Mistake {
-    spot: name_spot,
-    message: "expected `need` and a number from 1 to 999 in digits, such as `need 2:`",
-  }
+  count = count_in(name) else fail name.mistake(
+    "expected `need` and a number from 1 to 999 in digits, such as `need 2:`"
+  )
 
   if words.is_at("away") {
     fail words.peek().mistake("a need can't be `away`: add `, except` to the line that gives it")

@@ -1,13 +1,13 @@
 // Reads a file of phrases.
 import unicode
-import ./calendar { Ordinal, Pattern }
-import ./names { check_name }
+import ./calendar { Pattern }
+import ./names { Name, check_name, label_of, name_key, read_heading }
 import ./read_days { NamedDays, read_definition }
-import ./read_need { is_meant_as_need, read_need }
+import ./read_need { read_need }
 import ./read_phrase { read_away, read_phrase }
 import ./schedule { Need, Phrase, Schedule, Slot, Volunteer }
 import ./small_hours { check_small_hours, may_mean_next_morning, short_runs }
-import ./words { Mistake, Spot, Words, name_key }
+import ./words { Mistake, Spot, Words }
 
 pub data LineMistake { number: Int, line: Text, mistake: Mistake }
 
@@ -73,58 +73,23 @@ fn check_characters(line: Str) {
   }
 }
 
-// Returns what comes before the first colon, unless that's the colon of a time such as 22:00.
-fn name_part(line: Str) -> Str? {
-  (before, some(after)) = line.cut(':') else return none
-  is_in_time = (before.bytes.last() is some(left) and left.is_digit())
-    and (after.bytes.first() is some(right) and right.is_digit())
-  if is_in_time { none } else { before }
-}
-
-fn name_spot(before_colon: Str) -> Spot {
-  start = Words(before_colon).peek().spot.start
-  Spot { start, end: start + unicode.trim(before_colon).size }
-}
-
 // Returns what comes before the =, if the line is a definition.
 fn heading_part(line: Str) -> Str? {
   (before, some(_)) = line.cut('=') else return none
   if before.has(':') { none } else { before }
 }
 
-// Reads "the holidays", and returns the key of that new name.
-fn Roster.read_heading(self, before_equals: Str) -> Text {
-  var heading = Words(before_equals)
-  if not heading.eat("the") {
-    fail heading.peek().mistake("a definition begins like `the holidays =`")
-  }
-
-  name = heading.next()
-  key = name_key(name.text)
-  if key.is_empty() or key == "," or not heading.is_at("") {
-    fail name.mistake("expected a name of one word, such as `holidays` or `spring-break`")
-  }
-
-  if Ordinal.from_name(key) is not none {
-    fail name.mistake("this word counts weekdays of the month, so it can't be a name")
-  }
-
-  if @named_days.has(key) { fail name.mistake("this name is already defined") }
-
-  key
-}
-
 // Reads "the holidays = ...".
 fn Roster.add_definition(edit self, line: Str, before_equals: Str) {
-  key = @read_heading(before_equals)
+  key = read_heading(before_equals, name => @named_days.has(name))
   var words = Words(line, skipped: "{before_equals}=")
   @named_days[key] = read_definition(edit words, @named_days)
 }
 
 // Reads "need 2: ...".
-fn Roster.add_need(edit self, line: Str, before_colon: Str) {
-  var words = Words(line, skipped: "{before_colon}:")
-  @needs.push(read_need(before_colon, name_spot(before_colon), edit words, @named_days))
+fn Roster.add_need(edit self, name: Name, line: Str) {
+  var words = Words(line, skipped: "{name.written}:")
+  @needs.push(read_need(name, edit words, @named_days))
 }
 
 // A need has a phrase too, so claims use this name for the phrases that are volunteers'.
@@ -135,9 +100,10 @@ fn read_offer(edit words: Words, named: NamedDays) -> Phrase {
 }
 
 // Reads "Ana: ...".
-fn Roster.add_phrase(edit self, line: Str, whole_line: Str, number: Int) {
+fn Roster.add_phrase(edit self, name: Name, line: Str, whole_line: Str, number: Int) {
   // What's read goes to the volunteer who's named and to nobody else, and nobody loses anything.
-  spec named = name_key(name_part(line) else "")
+  proved require label_of(line) == :volunteer(name)
+  spec named = name_key(name.written)
   claim every key: Text {
     every phrase: Phrase {
       @has_phrase(key, phrase)
@@ -155,32 +121,22 @@ fn Roster.add_phrase(edit self, line: Str, whole_line: Str, number: Int) {
   claim if (old self).knows_away_lines() { @knows_away_lines() }
 
   // Nobody is given hours under a name that's refused.
-  claim before read_offer(_, _) { check_name(name_part(line) else "", _) returned _ }
+  claim before read_offer(_, _) { check_name(name) returned _ }
 
-  before_colon = name_part(line) else ""
-  key = name_key(before_colon)
-  if key.is_empty() {
-    fail Words(line).peek().mistake("expected a name and a colon, such as `Ana:`")
-  }
-
-  check_name(before_colon, name_spot(before_colon))
-
-  var words = Words(line, skipped: "{before_colon}:")
+  check_name(name)
+  var words = Words(line, skipped: "{name.written}:")
   if words.eat("away") {
     // A misspelled name would otherwise leave the real volunteer listed while they're away.
-    edit known = @volunteers.get(key) else fail Mistake {
-      spot: name_spot(before_colon),
-      message: "no line above gives hours for this name",
-    }
+    edit known =
+      @volunteers.get(name.key) else fail name.mistake("no line above gives hours for this name")
 
     first_word = words.peek()
     away = read_away(edit words, @named_days)
     known.away.push(away)
     written = AwayLine { away, number, line: whole_line, spot: words.since(first_word) }
-    @away_lines.get_or_insert(key, []).push(written)
+    @away_lines.get_or_insert(name.key, []).push(written)
   } else {
-    name = unicode.words(before_colon).join(" ")
-    edit volunteer = @volunteers.get_or_insert(key, Volunteer { name })
+    edit volunteer = @volunteers.get_or_insert(name.key, Volunteer { name: name.shown() })
     volunteer.phrases.push(read_offer(edit words, @named_days))
   }
 }
@@ -211,10 +167,12 @@ fn Roster.add_line(edit self, whole_line: Str, number: Int) {
 
   if heading_part(line) is some(before_equals) {
     @add_definition(line, before_equals)
-  } else if line.cut(':') is (before_colon, some(_)) and is_meant_as_need(before_colon) {
-    @add_need(line, before_colon)
   } else {
-    @add_phrase(line, whole_line, number)
+    match label_of(line) {
+      :need(name) => @add_need(name, line)
+      :volunteer(name) => @add_phrase(name, line, whole_line, number)
+      :missing => fail Words(line).peek().mistake("expected a name and a colon, such as `Ana:`")
+    }
   }
 }
 
@@ -234,15 +192,13 @@ fn Roster.note_wrong_line(edit self, whole_line: Str) {
 
   (line, _) = whole_line.cut('#')
   if heading_part(line) is some(before_equals) {
-    key = @read_heading(before_equals) catch Mistake(_) { return }
+    key = read_heading(before_equals, name => @named_days.has(name)) catch Mistake(_) { return }
     @named_days[key] = [unknown_days]
     @has_wrong_definition = true
-  } else if name_part(line) is some(name)
-      and not is_meant_as_need(name)
-      and not Words(line, skipped: "{name}:").is_at("away") {
-    key = name_key(name)
-    if not @volunteers.has(key) { @volunteers[key] = Volunteer { name } }
-    @keys_with_wrong_hours.add(key)
+  } else if label_of(line) is :volunteer(name)
+      and not Words(line, skipped: "{name.written}:").is_at("away") {
+    if not @volunteers.has(name.key) { @volunteers[name.key] = Volunteer { name: name.shown() } }
+    @keys_with_wrong_hours.add(name.key)
   }
 }
 

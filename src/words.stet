@@ -1,13 +1,13 @@
 // Splits a phrase into words, and keeps where each one was, so that an error can point to it.
 import scan
-import unicode
 
 // Byte offsets in a line. It's empty where something is missing.
 pub data Spot { start: Size, end: Size } where start <= end
 
 pub data Mistake { spot: Spot, message: Text }
 
-// A comma, or a run of anything else but spaces, in lower case. It's empty at the end of the line.
+// A comma, or a string of anything else but spaces, in lower case. It's empty at the end of the
+// line.
 pub data Word { text: Text, spot: Spot }
 
 pub type Words { scanner: scan.Scanner, next_word: Word, last_end: Size }
@@ -21,18 +21,6 @@ pub fn Word.mistake(self, message: Str) -> Mistake { Mistake { spot: @spot, mess
 pub fn Word.unexpected(self, wanted: Str) -> Mistake {
   found = if @text.is_empty() { "the line ends" } else { "found `{@text}`" }
   @mistake("expected {wanted}, but {found}")
-}
-
-// What the names of volunteers and of days are compared by. Invisible characters are left out.
-// Otherwise two names that look the same would be two people, and one's time away wouldn't apply to
-// the other.
-pub fn name_key(name: Str) -> Text {
-  var visible = ""
-  for c in name.chars {
-    if not unicode.is_default_ignorable(c) { visible.push_char(c) }
-  }
-
-  unicode.name_key(unicode.words(visible).join(" "))
 }
 
 fn scan_word(edit scanner: scan.Scanner) -> Word {
