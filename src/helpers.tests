@@ -1,7 +1,8 @@
 import time { Date }
 import ./intervals { Interval }
+import ./lines { LineMistake }
 import ./report { interval_text }
-import ./roster { LineMistake, Rejected, read_roster }
+import ./roster { Rejected, read_roster }
 import ./runs { listed_shifts }
 import ./schedule { Span }
 import ./words { Mistake }

@@ -5,7 +5,7 @@ import ./calendar { weekday_of }
 import ./cover { Stretch }
 import ./gaps { Gap }
 import ./intervals { Interval, minutes_per_day }
-import ./roster { LineMistake, replacement_char }
+import ./lines { LineMistake, replacement_char }
 import ./schedule { Volunteer }
 
 fn day_text(day: Int) -> Text { "{weekday_of(day).short_name} {Date.from_day_number(day)}" }

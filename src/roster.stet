@@ -1,6 +1,6 @@
 // Reads a file of phrases.
-import unicode
 import ./calendar { Pattern }
+import ./lines { LineMistake, byte_order_mark, check_characters, kind_of, text_of }
 import ./names { Name, check_name, label_of, name_key, read_heading }
 import ./read_days { NamedDays, read_definition }
 import ./read_need { read_need }
@@ -8,8 +8,6 @@ import ./read_phrase { read_away, read_phrase }
 import ./schedule { Need, Phrase, Schedule, Slot, Volunteer }
 import ./small_hours { check_small_hours, may_mean_next_morning, short_runs }
 import ./words { Mistake, Spot, Words }
-
-pub data LineMistake { number: Int, line: Text, mistake: Mistake }
 
 // Has the first mistake of each line that has any.
 pub data Rejected { mistakes: List<LineMistake> }
@@ -57,38 +55,14 @@ fn Roster.knows_hours_of(self, key: Text) -> Bool {
   not (@has_wrong_definition and @offers_of(key).any(slot => slot.days.has(unknown_days)))
 }
 
-pub const replacement_char: Char = '\u{fffd}'
+fn Roster.new_key(self, heading: Str) -> Text { read_heading(heading, key => @named_days.has(key)) }
 
-// A file may begin with one, so joining files leaves them further in too.
-const byte_order_mark = "\u{feff}"
-
-// This covers comments too, since a stray CR in one would hide the phrase after it.
-fn check_characters(line: Str) {
-  for (at, c) in unicode.char_indices(line) {
-    spot = Spot { start: at, end: at + c.utf8_size() }
-    if c == replacement_char { fail Mistake { spot, message: "this isn't valid UTF-8" } }
-    if c != '\t' and c.is_unsafe_to_print() {
-      fail Mistake { spot, message: "this is a control character, U+{Int(c).hex(4).upper_ascii()}" }
-    }
-  }
-}
-
-// Returns what comes before the =, if the line is a definition.
-fn heading_part(line: Str) -> Str? {
-  (before, some(_)) = line.cut('=') else return none
-  if before.has(':') { none } else { before }
-}
-
-// Reads "the holidays = ...".
-fn Roster.add_definition(edit self, line: Str, before_equals: Str) {
-  key = read_heading(before_equals, name => @named_days.has(name))
-  var words = Words(line, skipped: "{before_equals}=")
+fn Roster.add_definition(edit self, heading: Str, take words: Words) {
+  key = @new_key(heading)
   @named_days[key] = read_definition(edit words, @named_days)
 }
 
-// Reads "need 2: ...".
-fn Roster.add_need(edit self, name: Name, line: Str) {
-  var words = Words(line, skipped: "{name.written}:")
+fn Roster.add_need(edit self, name: Name, take words: Words) {
   @needs.push(read_need(name, edit words, @named_days))
 }
 
@@ -99,11 +73,49 @@ fn read_offer(edit words: Words, named: NamedDays) -> Phrase {
   read_phrase(edit words, named)
 }
 
-// Reads "Ana: ...".
-fn Roster.add_phrase(edit self, name: Name, line: Str, whole_line: Str, number: Int) {
+fn Roster.add_offer(edit self, name: Name, take words: Words) {
+  check_name(name)
+  edit volunteer = @volunteers.get_or_insert(name.key, Volunteer { name: name.shown() })
+  volunteer.phrases.push(read_offer(edit words, @named_days))
+}
+
+fn Roster.add_away(edit self, name: Name, take words: Words, line: Str, number: Int) {
+  check_name(name)
+
+  // A misspelled name would otherwise leave the real volunteer listed while they're away.
+  edit known =
+    @volunteers.get(name.key) else fail name.mistake("no line above gives hours for this name")
+
+  first_word = words.peek()
+  away = read_away(edit words, @named_days)
+  known.away.push(away)
+  written = AwayLine { away, number, line, spot: words.since(first_word) }
+  @away_lines.get_or_insert(name.key, []).push(written)
+}
+
+// The line has nothing but spaces before any comment.
+spec fn says_nothing(line: Str) -> Bool { line.cut('#').0.chars.all(c => c.is_space()) }
+
+fn Roster.add_line(edit self, line: Str, number: Int) {
+  // No mistake is passed over.
+  claim if succeeds { check_characters(line) returned _ }
+  claim if succeeds {
+    read_definition never failed and read_phrase never failed and read_away never failed
+  }
+
+  claim if succeeds { read_need never failed }
+
+  // Nor is any line that has words.
+  claim if succeeds and not says_nothing(line) {
+    read_definition returned _
+      or read_offer returned _
+      or read_away returned _
+      or read_need returned _
+  }
+
   // What's read goes to the volunteer who's named and to nobody else, and nobody loses anything.
-  proved require label_of(line) == :volunteer(name)
-  spec named = name_key(name.written)
+  spec text = line.cut('#').0
+  spec named = name_key(text.cut(':').0)
   claim every key: Text {
     every phrase: Phrase {
       @has_phrase(key, phrase)
@@ -121,64 +133,24 @@ fn Roster.add_phrase(edit self, name: Name, line: Str, whole_line: Str, number: 
   claim if (old self).knows_away_lines() { @knows_away_lines() }
 
   // Nobody is given hours under a name that's refused.
-  claim before read_offer(_, _) { check_name(name) returned _ }
-
-  check_name(name)
-  var words = Words(line, skipped: "{name.written}:")
-  if words.eat("away") {
-    // A misspelled name would otherwise leave the real volunteer listed while they're away.
-    edit known =
-      @volunteers.get(name.key) else fail name.mistake("no line above gives hours for this name")
-
-    first_word = words.peek()
-    away = read_away(edit words, @named_days)
-    known.away.push(away)
-    written = AwayLine { away, number, line: whole_line, spot: words.since(first_word) }
-    @away_lines.get_or_insert(name.key, []).push(written)
-  } else {
-    edit volunteer = @volunteers.get_or_insert(name.key, Volunteer { name: name.shown() })
-    volunteer.phrases.push(read_offer(edit words, @named_days))
-  }
-}
-
-// The line has nothing but spaces before any comment.
-spec fn says_nothing(line: Str) -> Bool { line.cut('#').0.chars.all(c => c.is_space()) }
-
-fn Roster.add_line(edit self, whole_line: Str, number: Int) {
-  // No mistake is passed over.
-  claim if succeeds { check_characters(whole_line) returned _ }
-  claim if succeeds {
-    read_definition never failed and read_phrase never failed and read_away never failed
+  claim before read_offer(_, _) {
+    label_of(text) is :volunteer(name) and check_name(name) returned _
   }
 
-  claim if succeeds { read_need never failed }
-
-  // Nor is any line that has words.
-  claim if succeeds and not says_nothing(whole_line) {
-    read_definition returned _
-      or read_offer returned _
-      or read_away returned _
-      or read_need returned _
-  }
-
-  check_characters(whole_line)
-  (line, _) = whole_line.cut('#')
-  if line.chars.all(c => c.is_space()) { return }
-
-  if heading_part(line) is some(before_equals) {
-    @add_definition(line, before_equals)
-  } else {
-    match label_of(line) {
-      :need(name) => @add_need(name, line)
-      :volunteer(name) => @add_phrase(name, line, whole_line, number)
-      :missing => fail Words(line).peek().mistake("expected a name and a colon, such as `Ana:`")
-    }
+  check_characters(line)
+  match kind_of(line) {
+    :blank => {}
+    :definition(heading, words) => @add_definition(heading, words)
+    :need(name, words) => @add_need(name, words)
+    :offer(name, words) => @add_offer(name, words)
+    :away(name, words) => @add_away(name, words, line, number)
+    :nameless(first_word) => fail first_word.mistake("expected a name and a colon, such as `Ana:`")
   }
 }
 
 // The file is rejected now. This keeps the lines that rely on the wrong one from being blamed as
 // well.
-fn Roster.note_wrong_line(edit self, whole_line: Str) {
+fn Roster.note_wrong_line(edit self, line: Str) {
   // Nothing is taken from the wrong line, and nothing that was read is lost.
   claim every key: Text {
     every phrase: Phrase {
@@ -190,15 +162,17 @@ fn Roster.note_wrong_line(edit self, whole_line: Str) {
     every away: Slot { @has_away(key, away) == (old self).has_away(key, away) }
   }
 
-  (line, _) = whole_line.cut('#')
-  if heading_part(line) is some(before_equals) {
-    key = read_heading(before_equals, name => @named_days.has(name)) catch Mistake(_) { return }
-    @named_days[key] = [unknown_days]
-    @has_wrong_definition = true
-  } else if label_of(line) is :volunteer(name)
-      and not Words(line, skipped: "{name.written}:").is_at("away") {
-    if not @volunteers.has(name.key) { @volunteers[name.key] = Volunteer { name: name.shown() } }
-    @keys_with_wrong_hours.add(name.key)
+  match kind_of(line) {
+    :definition(heading, _) => {
+      key = @new_key(heading) catch Mistake(_) { return }
+      @named_days[key] = [unknown_days]
+      @has_wrong_definition = true
+    }
+    :offer(name, _) => {
+      if not @volunteers.has(name.key) { @volunteers[name.key] = Volunteer { name: name.shown() } }
+      @keys_with_wrong_hours.add(name.key)
+    }
+    :blank | :need(_, _) | :away(_, _) | :nameless(_) => {}
   }
 }
 
@@ -289,7 +263,7 @@ pub fn read_roster(file: [u8]) -> Schedule {
   }
 
   var roster = Roster {}, mistakes = List<LineMistake>()
-  text = file.utf8_lossy().replace(byte_order_mark, "")
+  text = text_of(file)
   for index, line in text.lines() {
     invariant roster.knows_away_lines()
     invariant mistakes.is_empty() == Roster.add_line never failed
