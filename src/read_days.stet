@@ -4,8 +4,12 @@ import ./calendar { MonthDay, Ordinal, Pattern, Rhythm, Season, Weekday, weekday
 import ./names { name_key }
 import ./words { Mistake, Word, Words }
 
+// Days that were read. They're incomplete if they rely on a wrong definition, which has no
+// patterns.
+pub data Days { patterns: List<Pattern>, is_incomplete: Bool = false }
+
 // The days that lines such as "the holidays = ..." have defined, by `name_key`.
-pub type NamedDays = Map<Text, List<Pattern>>
+pub type NamedDays = Map<Text, Days>
 
 pub fn weekday_named(word: Word) -> Weekday? {
   Weekday.all.first_where(day => word.text == day.name or word.text == day.short_name.lower_ascii())
@@ -205,8 +209,10 @@ fn read_monthly(edit words: Words) -> Pattern {
 }
 
 // Reads what follows `the`.
-fn read_monthly_or_named(edit words: Words, named: NamedDays) -> List<Pattern> {
-  if Ordinal.from_name(words.peek().text) is not none { return [read_monthly(edit words)] }
+fn read_monthly_or_named(edit words: Words, named: NamedDays) -> Days {
+  if Ordinal.from_name(words.peek().text) is not none {
+    return Days { patterns: [read_monthly(edit words)] }
+  }
 
   word = words.next()
   named.get(name_key(word.text))
@@ -226,12 +232,12 @@ spec fn has_dates_read(patterns: [Pattern]) -> Bool {
     }
 }
 
-pub fn read_days(edit words: Words, named: NamedDays) -> List<Pattern> {
-  claim if succeeds { has_dates_read(result) }
+pub fn read_days(edit words: Words, named: NamedDays) -> Days {
+  claim if succeeds { has_dates_read(result.patterns) }
 
   word = words.peek()
-  if looks_like_date(word) { return read_dates(edit words) }
-  if words.eat("every") { return [read_repeating(edit words)] }
+  if looks_like_date(word) { return Days { patterns: read_dates(edit words) } }
+  if words.eat("every") { return Days { patterns: [read_repeating(edit words)] } }
   if words.eat("the") { return read_monthly_or_named(edit words, named) }
   if weekday_named(word) is not none {
     fail word.mistake("this could be one week or every week: write `every`, or a date")
@@ -249,32 +255,35 @@ pub fn read_days(edit words: Words, named: NamedDays) -> List<Pattern> {
 }
 
 // After `except`, a weekday needs no `every`.
-pub fn read_excluded_days(edit words: Words, named: NamedDays) -> List<Pattern> {
-  claim if succeeds { has_dates_read(result) }
+pub fn read_excluded_days(edit words: Words, named: NamedDays) -> Days {
+  claim if succeeds { has_dates_read(result.patterns) }
 
   if weekday_named(words.peek()) is none { return read_days(edit words, named) }
-  [read_repeating(edit words)]
+  Days { patterns: [read_repeating(edit words)] }
 }
 
 // Reads what follows the = of a definition, where commas separate the kinds of days.
-pub fn read_definition(edit words: Words, named: NamedDays) -> List<Pattern> {
+pub fn read_definition(edit words: Words, named: NamedDays) -> Days {
   // No words are left over, and none of the days are dropped.
   claim if succeeds { words.is_at("") }
   claim if succeeds {
     every read_days returned days {
-      every pattern in days { result.has(pattern) }
+      every pattern in days.patterns { result.patterns.has(pattern) }
     }
   }
 
-  var patterns = List<Pattern>()
+  var patterns = List<Pattern>(), is_incomplete = false
   loop {
     invariant every read_days returned days {
-      every pattern in days { patterns.has(pattern) }
+      every pattern in days.patterns { patterns.has(pattern) }
     }
 
+    listed = read_days(edit words, named)
+    if listed.is_incomplete { is_incomplete = true }
+
     // Repeats are dropped, or definitions that use each other could double in size on each line.
-    for pattern in read_days(edit words, named) { _ = patterns.push_unique(pattern) }
-    if words.is_at("") { return patterns }
+    for pattern in listed.patterns { _ = patterns.push_unique(pattern) }
+    if words.is_at("") { return Days { patterns, is_incomplete } }
     if not words.eat(",") {
       fail words.peek().unexpected("a comma or the end of the line")
     }

@@ -15,7 +15,7 @@ pub fn read_need(name: Name, edit words: Words, named: NamedDays) -> Need {
   // The need is just what was read.
   claim if succeeds { count_in(name) == result.count and read_phrase returned _ }
   claim if succeeds {
-    every read_phrase returned phrase { result.phrase == phrase }
+    every read_phrase returned reading { result.phrase == reading.phrase }
   }
 
   count = count_in(name) else fail name.mistake(
@@ -26,5 +26,5 @@ pub fn read_need(name: Name, edit words: Words, named: NamedDays) -> Need {
     fail words.peek().mistake("a need can't be `away`: add `, except` to the line that gives it")
   }
 
-  Need { count, phrase: read_phrase(edit words, named) }
+  Need { count, phrase: read_phrase(edit words, named).phrase }
 }

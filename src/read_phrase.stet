@@ -64,7 +64,7 @@ fn check_closing_bound(clause: [Word], unread: Word) {
 fn read_exclusion(edit words: Words, named: NamedDays) -> Slot {
   // The exclusion is just what was read.
   claim if succeeds {
-    every read_excluded_days returned days { result.days == days }
+    every read_excluded_days returned days { result.days == days.patterns }
   }
 
   claim if succeeds {
@@ -76,7 +76,7 @@ fn read_exclusion(edit words: Words, named: NamedDays) -> Slot {
   }
 
   days = read_excluded_days(edit words, named)
-  Slot { days, hours: read_hours_of_days(edit words) }
+  Slot { days: days.patterns, hours: read_hours_of_days(edit words) }
 }
 
 // Reads what follows `away`. It needs its days in full, since "away Friday" may mean just one.
@@ -84,7 +84,7 @@ pub fn read_away(edit words: Words, named: NamedDays) -> Slot {
   // No words are left over, and the time away is just what was read.
   claim if succeeds { words.is_at("") }
   claim if succeeds {
-    every read_days returned days { result.days == days }
+    every read_days returned days { result.days == days.patterns }
   }
 
   claim if succeeds {
@@ -98,40 +98,46 @@ pub fn read_away(edit words: Words, named: NamedDays) -> Slot {
   hours = read_hours_of_days(edit words)
   check_range_of_nights(clause, hours)
   if not words.is_at("") { fail words.peek().unexpected("the end of the line") }
-  Slot { days, hours }
+  Slot { days: days.patterns, hours }
 }
 
-pub fn read_phrase(edit words: Words, named: NamedDays) -> Phrase {
+// A phrase that was read. It's incomplete if the days that it offers are.
+pub data Reading { phrase: Phrase, is_incomplete: Bool }
+
+pub fn read_phrase(edit words: Words, named: NamedDays) -> Reading {
   // No words are left over, and no exclusion is dropped or goes unchecked.
   claim if succeeds { words.is_at("") }
   claim if succeeds {
-    every read_exclusion returned exclusion { result.exclusions.has(exclusion) }
+    every read_exclusion returned exclusion { result.phrase.exclusions.has(exclusion) }
   }
 
   claim if succeeds {
-    every exclusion in result.exclusions { check_small_hours(exclusion) returned _ }
+    every exclusion in result.phrase.exclusions { check_small_hours(exclusion) returned _ }
   }
 
   claim if succeeds {
-    every exclusion in result.exclusions { check_range_of_nights(_, exclusion.hours) returned _ }
+    every exclusion in result.phrase.exclusions {
+      check_range_of_nights(_, exclusion.hours) returned _
+    }
   }
 
   // What's offered was read, and whatever else was read is in an exclusion.
   claim if succeeds {
-    (any read_days returned days { result.offered.days == days })
-      and any read_hours returned hours { result.offered.hours == hours }
+    (any read_days returned days { result.phrase.offered.days == days.patterns })
+      and any read_hours returned hours { result.phrase.offered.hours == hours }
   }
 
   claim if succeeds {
     every read_days returned days {
-      result.offered.days == days or any exclusion in result.exclusions { exclusion.days == days }
+      result.phrase.offered.days == days.patterns
+        or any exclusion in result.phrase.exclusions { exclusion.days == days.patterns }
     }
   }
 
   claim if succeeds {
     every read_hours returned hours {
-      result.offered.hours == hours
-        or any exclusion in result.exclusions { exclusion.hours == hours }
+      result.phrase.offered.hours == hours
+        or any exclusion in result.phrase.exclusions { exclusion.hours == hours }
     }
   }
 
@@ -141,7 +147,7 @@ pub fn read_phrase(edit words: Words, named: NamedDays) -> Phrase {
     fail words.peek().mistake("join weekdays with `and`, and not with a comma")
   }
 
-  var phrase = Phrase { offered: Slot { days, hours: read_hours(edit words) } }
+  var phrase = Phrase { offered: Slot { days: days.patterns, hours: read_hours(edit words) } }
   offers = [phrase.offered]
   while words.eat(",") {
     if words.is_at("starting") or words.is_at("ending") {
@@ -162,5 +168,5 @@ pub fn read_phrase(edit words: Words, named: NamedDays) -> Phrase {
     fail words.peek().unexpected("`, except` or the end of the line")
   }
 
-  phrase
+  Reading { phrase, is_incomplete: days.is_incomplete }
 }

@@ -1,58 +1,34 @@
 // Reads a file of phrases.
-import ./calendar { Pattern }
 import ./lines { LineMistake, byte_order_mark, check_characters, kind_of, text_of }
 import ./names { Name, check_name, label_of, name_key, read_heading }
-import ./read_days { NamedDays, read_definition }
+import ./read_days { Days, NamedDays, read_definition }
 import ./read_need { read_need }
-import ./read_phrase { read_away, read_phrase }
-import ./schedule { Need, Phrase, Schedule, Slot, Volunteer }
-import ./small_hours { check_small_hours, may_mean_next_morning, short_runs }
-import ./words { Mistake, Spot, Words }
+import ./read_phrase { Reading, read_away, read_phrase }
+import ./schedule { Need, Phrase, Schedule, Slot }
+import ./volunteer_lines { AwayLine, VolunteerLines, has_ambiguous_away }
+import ./words { Mistake, Words }
 
 // Has the first mistake of each line that has any.
 pub data Rejected { mistakes: List<LineMistake> }
 
-// Time away, with where it was written.
-data AwayLine { away: Slot, number: Int, line: Text, spot: Spot }
-
 // Volunteers are kept by `name_key`, so that "ana" and "Ana" are one person.
 type Roster {
-  volunteers: Map<Text, Volunteer> = Map(),
+  volunteers: Map<Text, VolunteerLines> = Map(),
   needs: List<Need> = [],
   named_days: NamedDays = Map(),
-  away_lines: Map<Text, List<AwayLine>> = Map(),
-  keys_with_wrong_hours: Set<Text> = Set(),
-  has_wrong_definition: Bool = false,
 }
 
-// Stands in for the days of a wrong definition, and so shows up in whatever uses them.
-const unknown_days = Pattern { rhythm: :weekly([]) }
-
 spec fn Roster.has_phrase(self, key: Text, phrase: Phrase) -> Bool {
-  @volunteers.get(key) is some(volunteer) and volunteer.phrases.has(phrase)
+  @volunteers.get(key) is some(lines) and lines.volunteer.phrases.has(phrase)
 }
 
 spec fn Roster.has_away(self, key: Text, away: Slot) -> Bool {
-  @volunteers.get(key) is some(volunteer) and volunteer.away.has(away)
+  @volunteers.get(key) is some(lines) and lines.volunteer.away.has(away)
 }
 
-spec fn Roster.knows_away_lines(self) -> Bool {
-  every key: Text {
-    every away: Slot {
-      if @has_away(key, away) {
-        @away_lines.get(key) is some(lines) and any written in lines { written.away == away }
-      }
-    }
-  }
-}
-
-fn Roster.offers_of(self, key: Text) -> List<Slot> {
-  (@volunteers.get(key) else panic("time away is only kept for a known name")).offers()
-}
-
-fn Roster.knows_hours_of(self, key: Text) -> Bool {
-  if @keys_with_wrong_hours.has(key) { return false }
-  not (@has_wrong_definition and @offers_of(key).any(slot => slot.days.has(unknown_days)))
+spec fn Roster.is_complete(self) -> Bool {
+  (every _, days in @named_days { not days.is_incomplete })
+    and every _, lines in @volunteers { not lines.is_incomplete }
 }
 
 fn Roster.new_key(self, heading: Str) -> Text { read_heading(heading, key => @named_days.has(key)) }
@@ -67,16 +43,20 @@ fn Roster.add_need(edit self, name: Name, take words: Words) {
 }
 
 // A need has a phrase too, so claims use this name for the phrases that are volunteers'.
-fn read_offer(edit words: Words, named: NamedDays) -> Phrase {
+fn read_offer(edit words: Words, named: NamedDays) -> Reading {
   claim if succeeds { read_phrase returned result }
 
   read_phrase(edit words, named)
 }
 
+spec fn was_offered(phrase: Phrase) -> Bool {
+  any read_offer returned offer { offer.phrase == phrase }
+}
+
 fn Roster.add_offer(edit self, name: Name, take words: Words) {
   check_name(name)
-  edit volunteer = @volunteers.get_or_insert(name.key, Volunteer { name: name.shown() })
-  volunteer.phrases.push(read_offer(edit words, @named_days))
+  offer = read_offer(edit words, @named_days)
+  @volunteers.get_or_insert(name.key, VolunteerLines(name.shown())).add_offer(offer)
 }
 
 fn Roster.add_away(edit self, name: Name, take words: Words, line: Str, number: Int) {
@@ -88,9 +68,7 @@ fn Roster.add_away(edit self, name: Name, take words: Words, line: Str, number: 
 
   first_word = words.peek()
   away = read_away(edit words, @named_days)
-  known.away.push(away)
-  written = AwayLine { away, number, line, spot: words.since(first_word) }
-  @away_lines.get_or_insert(name.key, []).push(written)
+  known.add_away(AwayLine { away, number, line, spot: words.since(first_word) })
 }
 
 // The line has nothing but spaces before any comment.
@@ -119,7 +97,7 @@ fn Roster.add_line(edit self, line: Str, number: Int) {
   claim every key: Text {
     every phrase: Phrase {
       @has_phrase(key, phrase)
-        == ((old self).has_phrase(key, phrase) or (key == named and read_offer returned phrase))
+        == ((old self).has_phrase(key, phrase) or (key == named and was_offered(phrase)))
     }
   }
 
@@ -129,8 +107,6 @@ fn Roster.add_line(edit self, line: Str, number: Int) {
         == ((old self).has_away(key, away) or (key == named and read_away returned away))
     }
   }
-
-  claim if (old self).knows_away_lines() { @knows_away_lines() }
 
   // Nobody is given hours under a name that's refused.
   claim before read_offer(_, _) {
@@ -165,40 +141,21 @@ fn Roster.note_wrong_line(edit self, line: Str) {
   match kind_of(line) {
     :definition(heading, _) => {
       key = @new_key(heading) catch Mistake(_) { return }
-      @named_days[key] = [unknown_days]
-      @has_wrong_definition = true
+      @named_days[key] = Days { patterns: [], is_incomplete: true }
     }
-    :offer(name, _) => {
-      if not @volunteers.has(name.key) { @volunteers[name.key] = Volunteer { name: name.shown() } }
-      @keys_with_wrong_hours.add(name.key)
-    }
+    :offer(name, _) =>
+      @volunteers.get_or_insert(name.key, VolunteerLines(name.shown())).mark_incomplete()
     :blank | :need(_, _) | :away(_, _) | :nameless(_) => {}
   }
 }
 
-// Time away applies to the lines below it too, so this has to wait until they've all been read.
 fn Roster.ambiguous_away_lines(self) -> List<LineMistake> {
-  claim result.is_empty() == every key, lines in @away_lines {
-    every written in lines {
-      not (@knows_hours_of(key)
-        and may_mean_next_morning(written.away, @offers_of(key), short_runs(@offers_of(key))))
-    }
+  claim result.is_empty() == every _, lines in @volunteers {
+    lines.is_incomplete or not has_ambiguous_away(lines.volunteer)
   }
 
   var mistakes = List<LineMistake>()
-  for key, lines in @away_lines {
-    // The time away may be meant for the very hours that couldn't be read.
-    if not @knows_hours_of(key) { continue }
-
-    offers = @offers_of(key)
-    runs = short_runs(offers)
-    for written in lines {
-      check_small_hours(written.away, offers, runs, written.spot) catch Mistake(mistake) {
-        mistakes.push(LineMistake { number: written.number, line: written.line, mistake })
-      }
-    }
-  }
-
+  for _, lines in @volunteers { mistakes.append(lines.ambiguous_away_lines()) }
   mistakes
 }
 
@@ -237,8 +194,7 @@ pub fn read_roster(file: [u8]) -> Schedule {
   // The volunteers have all the phrases and time away that were read, and no others.
   claim if succeeds {
     every phrase: Phrase {
-      (any volunteer in result.volunteers { volunteer.phrases.has(phrase) })
-        == (read_offer returned phrase)
+      (any volunteer in result.volunteers { volunteer.phrases.has(phrase) }) == was_offered(phrase)
     }
   }
 
@@ -255,21 +211,14 @@ pub fn read_roster(file: [u8]) -> Schedule {
 
   // Nobody is left with time away that may mean "Friday night", whichever line their shift is on.
   claim if succeeds {
-    every volunteer in result.volunteers {
-      every away in volunteer.away {
-        not may_mean_next_morning(away, volunteer.offers(), short_runs(volunteer.offers()))
-      }
-    }
+    every volunteer in result.volunteers { not has_ambiguous_away(volunteer) }
   }
 
   var roster = Roster {}, mistakes = List<LineMistake>()
   text = text_of(file)
   for index, line in text.lines() {
-    invariant roster.knows_away_lines()
     invariant mistakes.is_empty() == Roster.add_line never failed
-    invariant if mistakes.is_empty() {
-      roster.keys_with_wrong_hours.is_empty() and not roster.has_wrong_definition
-    }
+    invariant if mistakes.is_empty() { roster.is_complete() }
 
     invariant every Roster.add_line(_, wrong, _) failed mistake {
       any found in mistakes {
@@ -278,7 +227,7 @@ pub fn read_roster(file: [u8]) -> Schedule {
     }
 
     invariant every phrase: Phrase {
-      (any key: Text { roster.has_phrase(key, phrase) }) == (read_offer returned phrase)
+      (any key: Text { roster.has_phrase(key, phrase) }) == was_offered(phrase)
     }
 
     invariant every away: Slot {
@@ -297,5 +246,5 @@ pub fn read_roster(file: [u8]) -> Schedule {
   mistakes.append(roster.ambiguous_away_lines())
   prove every found in refused { mistakes.has(found) }
   if not mistakes.is_empty() { fail Rejected { mistakes: in_line_order(mistakes) } }
-  Schedule { volunteers: roster.volunteers.values(), needs: roster.needs }
+  Schedule { volunteers: roster.volunteers.map((_, said) => said.volunteer), needs: roster.needs }
 }
