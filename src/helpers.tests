@@ -2,7 +2,7 @@ import time { Date }
 import ./intervals { Interval }
 import ./lines { LineMistake }
 import ./report { interval_text }
-import ./roster { Rejected, read_roster }
+import ./read_roster { Rejected, read_roster }
 import ./runs { listed_shifts }
 import ./schedule { Span }
 import ./words { Mistake }

@@ -1,5 +1,5 @@
 import ./helpers { mistakes_in }
-import ./roster { read_roster }
+import ./read_roster { read_roster }
 
 test "a byte-order mark, tabs and CR LF are accepted" {
   expect read_roster("\u{feff}Ana:\tevery day, all day\r\n")

@@ -4,8 +4,8 @@ import io
 import time { Date }
 import ./cover { Cover }
 import ./gaps { Gap, find_gaps, minutes_short }
+import ./read_roster { read_roster }
 import ./report
-import ./roster
 import ./runs { listed_shifts }
 import ./schedule { AskedSpan, Schedule, Span, Volunteer }
 
@@ -101,14 +101,14 @@ spec fn Options.asks_for(self, span: Span) -> Bool {
 
 fn main() -> u8 {
   // Nothing is listed unless the whole file was understood.
-  claim before print_shifts(_, _) { roster.read_roster returned _ }
-  claim before print_cover(_, _) { roster.read_roster returned _ }
-  claim before print_gaps(_) { roster.read_roster returned _ }
+  claim before print_shifts(_, _) { read_roster returned _ }
+  claim before print_cover(_, _) { read_roster returned _ }
+  claim before print_gaps(_) { read_roster returned _ }
   claim never uses Stdout except [print_shifts, print_cover, print_gaps, cli.read, cli.report]
 
   // What's listed is the whole roster, over the span that was asked for.
   claim before print_shifts(volunteers, _) {
-    any roster.read_roster returned found { volunteers == found.volunteers }
+    any read_roster returned found { volunteers == found.volunteers }
   }
 
   claim before print_shifts(_, span) {
@@ -118,12 +118,12 @@ fn main() -> u8 {
   }
 
   claim before print_cover(schedule, span) {
-    roster.read_roster returned schedule
+    read_roster returned schedule
       and any cli.read<Options> returned options { options.asks_for(span) and options.cover }
   }
 
   claim before find_gaps(schedule, span) {
-    roster.read_roster returned schedule
+    read_roster returned schedule
       and any cli.read<Options> returned options { options.asks_for(span) and options.gaps }
   }
 
@@ -135,8 +135,8 @@ fn main() -> u8 {
   claim before find_gaps(schedule, _) { not schedule.needs.is_empty() }
 
   // A rejected file, or a list that's cut short, never passes for success.
-  claim if roster.read_roster failed _ { result == 1 }
-  claim if roster.read_roster returned _ {
+  claim if read_roster failed _ { result == 1 }
+  claim if read_roster returned _ {
     (result == 0)
       == (print_shifts returned _
         or print_cover returned _
@@ -146,7 +146,7 @@ fn main() -> u8 {
   claim if print_shifts failed _ or print_cover failed _ or print_gaps failed _ { result == 3 }
 
   // The alarm is raised just when gaps have been printed.
-  claim if roster.read_roster returned _ {
+  claim if read_roster returned _ {
     (result == 4) == any print_gaps(gaps) returned _ { not gaps.is_empty() }
   }
 
@@ -155,7 +155,7 @@ fn main() -> u8 {
     return io.report(exit_unreadable, "shifts: {e}")
   }
 
-  schedule = roster.read_roster(file) catch rejected {
+  schedule = read_roster(file) catch rejected {
     for found in rejected.mistakes {
       io.print_error(report.mistake_text(options.file.text(), found))
     }

@@ -1,7 +1,7 @@
 import server/scenarios
 import ./command { expect_printed, expect_refused_at, one_week }
 import ./helpers { mistakes_in, shifts_in }
-import ./roster { read_roster }
+import ./read_roster { read_roster }
 
 test "a slip in a name is pointed to, with how to write what may be meant" {
   (name, fault) = each(

@@ -1,7 +1,7 @@
 import server/scenarios
 import ./command { expect_printed, one_week, run_on }
 import ./helpers { mistakes_in, refusal }
-import ./roster { read_roster }
+import ./read_roster { read_roster }
 
 test "a need has a number from 1 to 999, and isn't a volunteer" {
   (name, count) = each(

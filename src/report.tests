@@ -1,5 +1,5 @@
 import ./helpers { day_of }
-import ./roster { Rejected, read_roster }
+import ./read_roster { Rejected, read_roster }
 import ./runs { listed_shifts }
 import ./schedule { Span }
 

@@ -1,5 +1,5 @@
-// Reads a file of phrases.
-import ./lines { LineMistake, byte_order_mark, check_characters, kind_of, text_of }
+// Builds the schedule, a line at a time.
+import ./lines { LineMistake, check_characters, kind_of }
 import ./names { Name, check_name, label_of, name_key, read_heading }
 import ./read_days { Days, NamedDays, read_definition }
 import ./read_need { read_need }
@@ -8,33 +8,34 @@ import ./schedule { Need, Phrase, Schedule, Slot }
 import ./volunteer_lines { AwayLine, VolunteerLines, has_ambiguous_away }
 import ./words { Mistake, Words }
 
-// Has the first mistake of each line that has any.
-pub data Rejected { mistakes: List<LineMistake> }
-
 // Volunteers are kept by `name_key`, so that "ana" and "Ana" are one person.
-type Roster {
+pub type Roster {
   volunteers: Map<Text, VolunteerLines> = Map(),
-  needs: List<Need> = [],
+  pub readonly needs: List<Need> = [],
   named_days: NamedDays = Map(),
 }
 
-spec fn Roster.has_phrase(self, key: Text, phrase: Phrase) -> Bool {
+pub fn Roster.new() -> Roster { Roster {} }
+
+pub spec fn Roster.has_phrase(self, key: Text, phrase: Phrase) -> Bool {
   @volunteers.get(key) is some(lines) and lines.volunteer.phrases.has(phrase)
 }
 
-spec fn Roster.has_away(self, key: Text, away: Slot) -> Bool {
+pub spec fn Roster.has_away(self, key: Text, away: Slot) -> Bool {
   @volunteers.get(key) is some(lines) and lines.volunteer.away.has(away)
 }
 
-spec fn Roster.is_complete(self) -> Bool {
+pub spec fn Roster.is_complete(self) -> Bool {
   (every _, days in @named_days { not days.is_incomplete })
     and every _, lines in @volunteers { not lines.is_incomplete }
 }
 
-fn Roster.new_key(self, heading: Str) -> Text { read_heading(heading, key => @named_days.has(key)) }
+fn Roster.key_to_define(self, heading: Str) -> Text {
+  read_heading(heading, key => @named_days.has(key))
+}
 
 fn Roster.add_definition(edit self, heading: Str, take words: Words) {
-  key = @new_key(heading)
+  key = @key_to_define(heading)
   @named_days[key] = read_definition(edit words, @named_days)
 }
 
@@ -49,7 +50,7 @@ fn read_offer(edit words: Words, named: NamedDays) -> Reading {
   read_phrase(edit words, named)
 }
 
-spec fn was_offered(phrase: Phrase) -> Bool {
+pub spec fn was_offered(phrase: Phrase) -> Bool {
   any read_offer returned offer { offer.phrase == phrase }
 }
 
@@ -74,7 +75,7 @@ fn Roster.add_away(edit self, name: Name, take words: Words, line: Str, number: 
 // The line has nothing but spaces before any comment.
 spec fn says_nothing(line: Str) -> Bool { line.cut('#').0.chars.all(c => c.is_space()) }
 
-fn Roster.add_line(edit self, line: Str, number: Int) {
+pub fn Roster.add_line(edit self, line: Str, number: Int) {
   // No mistake is passed over.
   claim if succeeds { check_characters(line) returned _ }
   claim if succeeds {
@@ -126,7 +127,7 @@ fn Roster.add_line(edit self, line: Str, number: Int) {
 
 // The file is rejected now. This keeps the lines that rely on the wrong one from being blamed as
 // well.
-fn Roster.note_wrong_line(edit self, line: Str) {
+pub fn Roster.note_wrong_line(edit self, line: Str) {
   // Nothing is taken from the wrong line, and nothing that was read is lost.
   claim every key: Text {
     every phrase: Phrase {
@@ -140,7 +141,7 @@ fn Roster.note_wrong_line(edit self, line: Str) {
 
   match kind_of(line) {
     :definition(heading, _) => {
-      key = @new_key(heading) catch Mistake(_) { return }
+      key = @key_to_define(heading) catch Mistake(_) { return }
       @named_days[key] = Days { patterns: [], is_incomplete: true }
     }
     :offer(name, _) =>
@@ -149,7 +150,7 @@ fn Roster.note_wrong_line(edit self, line: Str) {
   }
 }
 
-fn Roster.ambiguous_away_lines(self) -> List<LineMistake> {
+pub fn Roster.ambiguous_away_lines(self) -> List<LineMistake> {
   claim result.is_empty() == every _, lines in @volunteers {
     lines.is_incomplete or not has_ambiguous_away(lines.volunteer)
   }
@@ -159,92 +160,6 @@ fn Roster.ambiguous_away_lines(self) -> List<LineMistake> {
   mistakes
 }
 
-fn in_line_order(take mistakes: List<LineMistake>) -> List<LineMistake> {
-  claim every found in old mistakes { result.has(found) }
-
-  mistakes.sort_by_int(found => found.number)
-  mistakes
-}
-
-pub fn read_roster(file: [u8]) -> Schedule {
-  spec lines = file.utf8_lossy().replace(byte_order_mark, "").lines()
-
-  // No line is skipped.
-  claim every line in lines { Roster.add_line(_, line, _) called }
-  claim Roster.add_line.calls.size == lines.size
-
-  // The file is rejected if any line is wrong, and only then. Each such line is reported.
-  claim fails
-    == (Roster.add_line failed _
-      or any Roster.ambiguous_away_lines returned found { not found.is_empty() })
-  claim if fails Rejected(rejected) {
-    every Roster.add_line(_, line, _) failed mistake {
-      any found in rejected.mistakes {
-        found.line == line and found.mistake == mistake and lines.get(found.number - 1) == line
-      }
-    }
-  }
-
-  claim if fails Rejected(rejected) {
-    every Roster.ambiguous_away_lines returned ambiguous {
-      every found in ambiguous { rejected.mistakes.has(found) }
-    }
-  }
-
-  // The volunteers have all the phrases and time away that were read, and no others.
-  claim if succeeds {
-    every phrase: Phrase {
-      (any volunteer in result.volunteers { volunteer.phrases.has(phrase) }) == was_offered(phrase)
-    }
-  }
-
-  claim if succeeds {
-    every away: Slot {
-      (any volunteer in result.volunteers { volunteer.away.has(away) }) == (read_away returned away)
-    }
-  }
-
-  // Every need that was read is kept, and there are no others.
-  claim if succeeds {
-    every need: Need { result.needs.has(need) == (read_need returned need) }
-  }
-
-  // Nobody is left with time away that may mean "Friday night", whichever line their shift is on.
-  claim if succeeds {
-    every volunteer in result.volunteers { not has_ambiguous_away(volunteer) }
-  }
-
-  var roster = Roster {}, mistakes = List<LineMistake>()
-  text = text_of(file)
-  for index, line in text.lines() {
-    invariant mistakes.is_empty() == Roster.add_line never failed
-    invariant if mistakes.is_empty() { roster.is_complete() }
-
-    invariant every Roster.add_line(_, wrong, _) failed mistake {
-      any found in mistakes {
-        found.line == wrong and found.mistake == mistake and lines.get(found.number - 1) == wrong
-      }
-    }
-
-    invariant every phrase: Phrase {
-      (any key: Text { roster.has_phrase(key, phrase) }) == was_offered(phrase)
-    }
-
-    invariant every away: Slot {
-      (any key: Text { roster.has_away(key, away) }) == (read_away returned away)
-    }
-
-    invariant every need: Need { roster.needs.has(need) == (read_need returned need) }
-
-    roster.add_line(line, index + 1) catch Mistake(mistake) {
-      mistakes.push(LineMistake { number: index + 1, line, mistake })
-      roster.note_wrong_line(line)
-    }
-  }
-
-  spec refused = mistakes
-  mistakes.append(roster.ambiguous_away_lines())
-  prove every found in refused { mistakes.has(found) }
-  if not mistakes.is_empty() { fail Rejected { mistakes: in_line_order(mistakes) } }
-  Schedule { volunteers: roster.volunteers.map((_, said) => said.volunteer), needs: roster.needs }
+pub fn Roster.schedule(take self) -> Schedule {
+  Schedule { volunteers: @volunteers.map((_, lines) => lines.volunteer), needs: @needs }
 }
