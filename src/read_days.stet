@@ -2,11 +2,16 @@
 import time { Date, DayNumber }
 import ./calendar { MonthDay, Ordinal, Pattern, Rhythm, Season, Weekday, weekday_of }
 import ./names { name_key }
+import ./wording { Wording }
 import ./words { Mistake, Word, Words }
 
 // Days that were read. They're incomplete if they rely on a wrong definition, which has no
 // patterns.
-pub data Days { patterns: List<Pattern>, is_incomplete: Bool = false }
+pub data Days {
+  patterns: List<Pattern>,
+  is_incomplete: Bool = false,
+  wording: Wording = Wording {},
+}
 
 // The days that lines such as "the holidays = ..." have defined, by `name_key`.
 pub type NamedDays = Map<Text, Days>
@@ -21,9 +26,9 @@ fn read_weekday(edit words: Words) -> Weekday {
 }
 
 // Reads "Friday" or "Friday through Monday".
-fn read_weekday_range(edit words: Words) -> List<Weekday> {
+fn read_weekday_range(edit words: Words, edit wording: Wording) -> List<Weekday> {
   first = read_weekday(edit words)
-  if not words.eat("through") { return [first] }
+  if not wording.eat_through(edit words) { return [first] }
 
   last_word = words.peek()
   last = read_weekday(edit words)
@@ -40,11 +45,11 @@ fn read_weekday_range(edit words: Words) -> List<Weekday> {
 }
 
 // Returns the weekdays in the order that they're written.
-fn read_weekdays(edit words: Words) -> List<Weekday> {
+fn read_weekdays(edit words: Words, edit wording: Wording) -> List<Weekday> {
   var weekdays = List<Weekday>()
   loop {
     first_word = words.peek()
-    for weekday in read_weekday_range(edit words) {
+    for weekday in read_weekday_range(edit words, edit wording) {
       if weekdays.has(weekday) {
         fail Mistake { spot: words.since(first_word), message: "this repeats a weekday" }
       }
@@ -54,13 +59,6 @@ fn read_weekdays(edit words: Words) -> List<Weekday> {
 
     if not words.eat("and") { return weekdays }
   }
-}
-
-// This is true of a date in a wrong form too, such as 1/8/2027, so that the error shows the right
-// one.
-pub fn looks_like_date(word: Word) -> Bool {
-  word.begins_with_digit()
-    and word.text.bytes.first_where(byte => not byte.is_digit()) is some('-' | '/')
 }
 
 fn read_date(edit words: Words) -> DayNumber {
@@ -83,13 +81,13 @@ fn read_last_date(edit words: Words, first: DayNumber) -> DayNumber {
 }
 
 // Reads "2027-01-08 and 2027-02-01 through 2027-02-07".
-fn read_dates(edit words: Words) -> List<Pattern> {
-  var patterns = List<Pattern>()
+fn read_dates(edit words: Words) -> Days {
+  var patterns = List<Pattern>(), wording = Wording {}
   loop {
     first = read_date(edit words)
-    last = if words.eat("through") { read_last_date(edit words, first) } else { first }
+    last = if wording.eat_through(edit words) { read_last_date(edit words, first) } else { first }
     patterns.push(Pattern { rhythm: :daily, first, last })
-    if not words.eat("and") { return patterns }
+    if not words.eat("and") { return Days { patterns, wording } }
   }
 }
 
@@ -118,13 +116,13 @@ fn read_month_day(edit words: Words) -> MonthDay {
 }
 
 // Reads "July 4 and December 24 through January 1".
-fn read_seasons(edit words: Words) -> List<Season> {
+fn read_seasons(edit words: Words, edit wording: Wording) -> List<Season> {
   var seasons = List<Season>()
   loop {
     first_word = words.peek()
     first = read_month_day(edit words)
     var last = first
-    if words.eat("through") {
+    if wording.eat_through(edit words) {
       last = read_month_day(edit words)
       if last == first {
         fail Mistake {
@@ -139,22 +137,26 @@ fn read_seasons(edit words: Words) -> List<Season> {
   }
 }
 
-fn read_ending(edit words: Words, take pattern: Pattern) -> Pattern {
-  if words.eat("ending") { pattern.last = read_last_date(edit words, pattern.first) }
-  pattern
+fn read_ending(edit words: Words, take pattern: Pattern, take wording: Wording) -> Days {
+  if wording.eat_bound(edit words, "ending") {
+    pattern.last = read_last_date(edit words, pattern.first)
+  }
+
+  Days { patterns: [pattern], wording }
 }
 
 // Reads the `starting` and `ending` that may follow a rhythm.
-fn read_bounds(edit words: Words, take rhythm: Rhythm) -> Pattern {
+fn read_bounds(edit words: Words, take rhythm: Rhythm, take wording: Wording) -> Days {
   var pattern = Pattern { rhythm }
-  if words.eat("starting") { pattern.first = read_date(edit words) }
-  read_ending(edit words, pattern)
+  if wording.eat_bound(edit words, "starting") { pattern.first = read_date(edit words) }
+  read_ending(edit words, pattern, wording)
 }
 
 // Reads what follows `every other`. The starting date has to be on the first weekday named, since
 // "every other Saturday and Sunday" from a Sunday could mean whole weekends or split ones.
-fn read_alternate(edit words: Words) -> Pattern {
-  weekdays = read_weekdays(edit words)
+fn read_alternate(edit words: Words) -> Days {
+  var wording = Wording { requires_starting: true }
+  weekdays = read_weekdays(edit words, edit wording)
   if not words.eat("starting") {
     fail words.peek().unexpected("`starting` and a date, to say which weeks are meant")
   }
@@ -168,16 +170,17 @@ fn read_alternate(edit words: Words) -> Pattern {
     )
   }
 
-  read_ending(edit words, Pattern { rhythm: :alternate(weekdays), first })
+  read_ending(edit words, Pattern { rhythm: :alternate(weekdays), first }, wording)
 }
 
 // Reads what follows `every`.
-fn read_repeating(edit words: Words) -> Pattern {
-  if words.eat("day") { return read_bounds(edit words, :daily) }
+fn read_repeating(edit words: Words) -> Days {
+  var wording = Wording {}
+  if words.eat("day") { return read_bounds(edit words, :daily, wording) }
   if words.eat("other") { return read_alternate(edit words) }
   if month_named(words.peek()) is not none {
-    seasons = read_seasons(edit words)
-    return read_bounds(edit words, :yearly(seasons))
+    seasons = read_seasons(edit words, edit wording)
+    return read_bounds(edit words, :yearly(seasons), wording)
   }
 
   if Ordinal.from_name(words.peek().text) is not none {
@@ -187,12 +190,12 @@ fn read_repeating(edit words: Words) -> Pattern {
     )
   }
 
-  weekdays = read_weekdays(edit words)
-  read_bounds(edit words, :weekly(weekdays))
+  weekdays = read_weekdays(edit words, edit wording)
+  read_bounds(edit words, :weekly(weekdays), wording)
 }
 
 // Reads "first and third Monday of each month".
-fn read_monthly(edit words: Words) -> Pattern {
+fn read_monthly(edit words: Words) -> Days {
   var ordinals = List<Ordinal>()
   loop {
     word = words.next()
@@ -205,18 +208,17 @@ fn read_monthly(edit words: Words) -> Pattern {
 
   weekday = read_weekday(edit words)
   words.demand("of each month")
-  read_bounds(edit words, :monthly(ordinals, weekday))
+  read_bounds(edit words, :monthly(ordinals, weekday), Wording {})
 }
 
 // Reads what follows `the`.
 fn read_monthly_or_named(edit words: Words, named: NamedDays) -> Days {
-  if Ordinal.from_name(words.peek().text) is not none {
-    return Days { patterns: [read_monthly(edit words)] }
-  }
+  if Ordinal.from_name(words.peek().text) is not none { return read_monthly(edit words) }
 
   word = words.next()
-  named.get(name_key(word.text))
+  defined = named.get(name_key(word.text))
     else fail word.unexpected("`first` to `fifth`, `last`, or a name that a line above defines")
+  Days { ..defined, wording: Wording { name: word } }
 }
 
 // No date was read and then ignored. One that follows `ending` or `through` is a pattern's last
@@ -236,8 +238,8 @@ pub fn read_days(edit words: Words, named: NamedDays) -> Days {
   claim if succeeds { has_dates_read(result.patterns) }
 
   word = words.peek()
-  if looks_like_date(word) { return Days { patterns: read_dates(edit words) } }
-  if words.eat("every") { return Days { patterns: [read_repeating(edit words)] } }
+  if word.looks_like_date() { return read_dates(edit words) }
+  if words.eat("every") { return read_repeating(edit words) }
   if words.eat("the") { return read_monthly_or_named(edit words, named) }
   if weekday_named(word) is not none {
     fail word.mistake("this could be one week or every week: write `every`, or a date")
@@ -259,7 +261,7 @@ pub fn read_excluded_days(edit words: Words, named: NamedDays) -> Days {
   claim if succeeds { has_dates_read(result.patterns) }
 
   if weekday_named(words.peek()) is none { return read_days(edit words, named) }
-  Days { patterns: [read_repeating(edit words)] }
+  read_repeating(edit words)
 }
 
 // Reads what follows the = of a definition, where commas separate the kinds of days.

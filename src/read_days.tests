@@ -3,8 +3,8 @@ import ./command { expect_printed }
 import ./helpers { refusal, shifts_in }
 
 fn weekdays_of(text: Str) -> Text {
-  var words = Words(text)
-  read_weekdays(edit words).map(day => day.short_name).join(" ")
+  var words = Words(text), wording = Wording {}
+  read_weekdays(edit words, edit wording).map(day => day.short_name).join(" ")
 }
 
 test "weekdays are listed, or run through the week" {

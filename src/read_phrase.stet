@@ -1,67 +1,25 @@
 // Reads what follows a volunteer's name.
 import ./calendar { Pattern }
-import ./intervals { minutes_per_day }
-import ./read_days { NamedDays, looks_like_date, read_days, read_excluded_days, weekday_named }
+import ./read_days { NamedDays, read_days, read_excluded_days, weekday_named }
 import ./read_hours { read_hours }
 import ./schedule { Hours, Phrase, Slot, all_day }
-import ./small_hours { check_small_hours }
+import ./small_hours { check_small_hours_of_line }
+import ./wording { Wording, check_closing_bound, check_range_of_nights }
 import ./words { Word, Words }
 
 fn looks_like_time(word: Word) -> Bool {
   word.text == "noon"
     or word.text == "midnight"
-    or (word.begins_with_digit() and not looks_like_date(word))
+    or (word.begins_with_digit() and not word.looks_like_date())
 }
 
-fn read_hours_of_days(edit words: Words) -> Hours {
+fn read_hours_of_days(edit words: Words, edit wording: Wording) -> Hours {
   if looks_like_time(words.peek()) { fail words.peek().unexpected("`from` before the hours") }
-  if words.eat("from") { read_hours(edit words) } else { all_day }
-}
-
-// People say "Friday through Sunday from 6pm to 9am" of a whole weekend, as well as of three
-// nights.
-fn check_range_of_nights(clause: [Word], hours: Hours) {
-  if hours.end <= minutes_per_day { return }
-
-  for at in 1..clause.size {
-    // After `the`, it's a name for some days.
-    if clause[at].text == "through" and clause[at - 1].text != "the" {
-      fail clause[at].mistake(
-        "with hours that go past midnight, this could be each night or one stretch: "
-          + "for each night, use `and` or named days; for one stretch, "
-          + "exclude the first evening, the whole days and the last morning separately"
-      )
-    }
-  }
-}
-
-fn ends_with_bound(clause: [Word], keyword: Str) -> Bool {
-  clause is [.., word, date] and word.text == keyword and looks_like_date(date)
-}
-
-// Finds the first word of the "starting DATE", "ending DATE" or both that end a clause. Alternate
-// weeks can't do without their `starting`, so that doesn't count.
-fn closing_bound(clause: [Word]) -> Word? {
-  is_alternate = clause is [first, second, ..] and first.text == "every" and second.text == "other"
-  var at = clause.size
-  if ends_with_bound(clause, "ending") { at -= 2 }
-  if ends_with_bound(clause[..at], "starting") and not is_alternate { at -= 2 }
-  clause.get(at)
-}
-
-// In "except Saturday ending 2026-12-31", the date may be meant for the whole line. If reading
-// stopped short of it, at `unread`, then that's the line's first mistake.
-fn check_closing_bound(clause: [Word], unread: Word) {
-  if closing_bound(clause) is some(word) and word.spot.start <= unread.spot.start {
-    fail word.mistake(
-      "this could limit the line or the exclusion: to limit the line, put it after the line's "
-        + "own days; to limit the exclusion, use named days"
-    )
-  }
+  if wording.eat_from(edit words) { read_hours(edit words) } else { all_day }
 }
 
 // Reads "2am to 3am", "Saturday" or "Saturday from 2am to 3am".
-fn read_exclusion(edit words: Words, named: NamedDays) -> Slot {
+fn read_exclusion(edit words: Words, named: NamedDays, offered: Slot) -> Slot {
   // The exclusion is just what was read.
   claim if succeeds {
     every read_excluded_days returned days { result.days == days.patterns }
@@ -71,12 +29,21 @@ fn read_exclusion(edit words: Words, named: NamedDays) -> Slot {
     every read_hours returned hours { result.hours == hours }
   }
 
-  if looks_like_time(words.peek()) {
-    return Slot { days: [Pattern { rhythm: :daily }], hours: read_hours(edit words) }
+  first_word = words.peek()
+  var wording = Wording {}
+  exclusion = if looks_like_time(first_word) {
+    Slot { days: [Pattern { rhythm: :daily }], hours: read_hours(edit words) }
+  } else {
+    days = read_excluded_days(edit words, named)
+    wording = days.wording
+    Slot { days: days.patterns, hours: read_hours_of_days(edit words, edit wording) }
   }
 
-  days = read_excluded_days(edit words, named)
-  Slot { days: days.patterns, hours: read_hours_of_days(edit words) }
+  wording.note_strays(words.peek_clause())
+  check_range_of_nights(wording, exclusion.hours)
+  check_closing_bound(wording)
+  check_small_hours_of_line(exclusion, offered, words.since(first_word))
+  exclusion
 }
 
 // Reads what follows `away`. It needs its days in full, since "away Friday" may mean just one.
@@ -93,10 +60,11 @@ pub fn read_away(edit words: Words, named: NamedDays) -> Slot {
 
   claim if succeeds { check_range_of_nights(_, result.hours) returned _ }
 
-  clause = words.peek_clause()
   days = read_days(edit words, named)
-  hours = read_hours_of_days(edit words)
-  check_range_of_nights(clause, hours)
+  var wording = days.wording
+  hours = read_hours_of_days(edit words, edit wording)
+  wording.note_strays(words.peek_clause())
+  check_range_of_nights(wording, hours)
   if not words.is_at("") { fail words.peek().unexpected("the end of the line") }
   Slot { days: days.patterns, hours }
 }
@@ -112,7 +80,9 @@ pub fn read_phrase(edit words: Words, named: NamedDays) -> Reading {
   }
 
   claim if succeeds {
-    every exclusion in result.phrase.exclusions { check_small_hours(exclusion) returned _ }
+    every exclusion in result.phrase.exclusions {
+      check_small_hours_of_line(exclusion, result.phrase.offered, _) returned _
+    }
   }
 
   claim if succeeds {
@@ -148,20 +118,13 @@ pub fn read_phrase(edit words: Words, named: NamedDays) -> Reading {
   }
 
   var phrase = Phrase { offered: Slot { days: days.patterns, hours: read_hours(edit words) } }
-  offers = [phrase.offered]
   while words.eat(",") {
     if words.is_at("starting") or words.is_at("ending") {
       fail words.peek().mistake("this goes straight after the days that it limits, with no comma")
     }
 
     words.demand("except")
-    first_word = words.peek()
-    clause = words.peek_clause()
-    exclusion = read_exclusion(edit words, named)
-    check_range_of_nights(clause, exclusion.hours)
-    check_closing_bound(clause, words.peek())
-    check_small_hours(exclusion, offers, [], words.since(first_word))
-    phrase.exclusions.push(exclusion)
+    phrase.exclusions.push(read_exclusion(edit words, named, phrase.offered))
   }
 
   if not words.is_at("") {

@@ -84,6 +84,17 @@ pub fn may_mean_next_morning(exclusion: Slot, offers: [Slot], runs: [Slot]) -> B
     and not offers.any(offered => may_meet(offered, exclusion))
 }
 
-pub fn check_small_hours(exclusion: Slot, offers: [Slot], runs: [Slot], spot: Spot) {
-  if may_mean_next_morning(exclusion, offers, runs) { fail Mistake { spot, message: advice } }
+// Time away applies to all of a volunteer's lines, so it's checked against their runs too.
+pub fn check_small_hours(away: Slot, offers: [Slot], runs: [Slot], spot: Spot) {
+  if may_mean_next_morning(away, offers, runs) { fail Mistake { spot, message: advice } }
+}
+
+// An `except` applies to its own line alone. If it were checked against a run too, the advice to
+// name the next day wouldn't mend it.
+pub fn check_small_hours_of_line(exclusion: Slot, offered: Slot, spot: Spot) {
+  claim fails == may_mean_next_morning(exclusion, [offered], runs: [])
+
+  if names_small_hours(offered, exclusion) and not may_meet(offered, exclusion) {
+    fail Mistake { spot, message: advice }
+  }
 }

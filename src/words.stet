@@ -16,6 +16,12 @@ pub fn Word.begins_with_digit(self) -> Bool {
   @text.bytes.first() is some(byte) and byte.is_digit()
 }
 
+// This is true of a date in a wrong form too, such as 1/8/2027, so that the error shows the right
+// one.
+pub fn Word.looks_like_date(self) -> Bool {
+  @begins_with_digit() and @text.bytes.first_where(byte => not byte.is_digit()) is some('-' | '/')
+}
+
 pub fn Word.mistake(self, message: Str) -> Mistake { Mistake { spot: @spot, message } }
 
 pub fn Word.unexpected(self, wanted: Str) -> Mistake {
@@ -55,6 +61,10 @@ pub fn Words.next(edit self) -> Word {
 }
 
 pub fn Words.is_at(self, text: Str) -> Bool { @next_word.text == text }
+
+pub fn Words.spot_if_at(self, text: Str) -> Spot? {
+  if @is_at(text) { @next_word.spot } else { none }
+}
 
 // Consumes the next word if it's this one.
 pub fn Words.eat(edit self, text: Str) -> Bool {
