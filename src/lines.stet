@@ -13,8 +13,13 @@ pub const byte_order_mark = "\u{feff}"
 // Bytes that aren't UTF-8 become `replacement_char`, so that an error can point to them.
 pub fn text_of(file: [u8]) -> Text { file.utf8_lossy().replace(byte_order_mark, "") }
 
+// Most lines have only these, and needn't be decoded to be checked.
+const printable_ascii = ascii_set_where(c => c is ' '..='~')
+
 // This covers comments too, since a stray CR in one would hide the phrase after it.
 pub fn check_characters(line: Str) {
+  if line.skip(0, printable_ascii) == line.size { return }
+
   for (at, c) in unicode.char_indices(line) {
     spot = Spot { start: at, end: at + c.utf8_size() }
     if c == replacement_char { fail Mistake { spot, message: "this isn't valid UTF-8" } }

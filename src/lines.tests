@@ -34,3 +34,11 @@ test "damaged text is refused, even in a comment" {
 test "a stray = in a phrase is pointed to, and doesn't make it a definition" {
   expect mistakes_in("Ana: every Friday = all day").starts_with("1 [=] expected a comma")
 }
+
+test "a comment may have any ASCII character but a control character" {
+  for code in 0..128 {
+    byte = u8(code)
+    is_control = (code < 32 or code == 127) and byte is not '\t' | '\n'
+    expect mistakes_in(['#', byte, '#']).contains("this is a control character") == is_control
+  }
+}

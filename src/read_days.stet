@@ -14,7 +14,10 @@ pub data Days {
 }
 
 // The days that lines such as "the holidays = ..." have defined, by `name_key`.
-pub type NamedDays = Map<Text, Days>
+pub type NamedDays = Map<Text, Definition>
+
+// A name doesn't keep the wording of its days, so using one is never ambiguous.
+pub data Definition { patterns: List<Pattern>, is_incomplete: Bool }
 
 pub fn weekday_named(word: Word) -> Weekday? {
   Weekday.all.first_where(day => word.text == day.name or word.text == day.short_name.lower_ascii())
@@ -218,7 +221,11 @@ fn read_monthly_or_named(edit words: Words, named: NamedDays) -> Days {
   word = words.next()
   defined = named.get(name_key(word.text))
     else fail word.unexpected("`first` to `fifth`, `last`, or a name that a line above defines")
-  Days { ..defined, wording: Wording { name: word } }
+  Days {
+    patterns: defined.patterns,
+    is_incomplete: defined.is_incomplete,
+    wording: Wording { name: word },
+  }
 }
 
 // No date was read and then ignored. One that follows `ending` or `through` is a pattern's last
@@ -265,7 +272,7 @@ pub fn read_excluded_days(edit words: Words, named: NamedDays) -> Days {
 }
 
 // Reads what follows the = of a definition, where commas separate the kinds of days.
-pub fn read_definition(edit words: Words, named: NamedDays) -> Days {
+pub fn read_definition(edit words: Words, named: NamedDays) -> Definition {
   // No words are left over, and none of the days are dropped.
   claim if succeeds { words.is_at("") }
   claim if succeeds {
@@ -284,8 +291,8 @@ pub fn read_definition(edit words: Words, named: NamedDays) -> Days {
     if listed.is_incomplete { is_incomplete = true }
 
     // Repeats are dropped, or definitions that use each other could double in size on each line.
-    for pattern in listed.patterns { _ = patterns.push_unique(pattern) }
-    if words.is_at("") { return Days { patterns, is_incomplete } }
+    for pattern in take listed.patterns { _ = patterns.push_unique(pattern) }
+    if words.is_at("") { return Definition { patterns, is_incomplete } }
     if not words.eat(",") {
       fail words.peek().unexpected("a comma or the end of the line")
     }

@@ -1,10 +1,10 @@
 // Builds the schedule, a line at a time.
 import ./lines { LineMistake, check_characters, kind_of }
 import ./names { Name, check_name, label_of, name_key, read_heading }
-import ./read_days { Days, NamedDays, read_definition }
+import ./read_days { Definition, NamedDays, read_definition }
 import ./read_need { read_need }
 import ./read_phrase { Reading, read_away, read_phrase }
-import ./schedule { Need, Phrase, Schedule, Slot }
+import ./schedule { Need, Phrase, Schedule, Slot, Volunteer }
 import ./volunteer_lines { AwayLine, VolunteerLines, has_ambiguous_away }
 import ./words { Mistake, Words }
 
@@ -142,7 +142,7 @@ pub fn Roster.note_wrong_line(edit self, line: Str) {
   match kind_of(line) {
     :definition(heading, _) => {
       key = @key_to_define(heading) catch Mistake(_) { return }
-      @named_days[key] = Days { patterns: [], is_incomplete: true }
+      @named_days[key] = Definition { patterns: [], is_incomplete: true }
     }
     :offer(name, _) =>
       @volunteers.get_or_insert(name.key, VolunteerLines(name.shown())).mark_incomplete()
@@ -161,5 +161,7 @@ pub fn Roster.ambiguous_away_lines(self) -> List<LineMistake> {
 }
 
 pub fn Roster.schedule(take self) -> Schedule {
-  Schedule { volunteers: @volunteers.map((_, lines) => lines.volunteer), needs: @needs }
+  var volunteers = List<Volunteer>()
+  for _, lines in take @volunteers { volunteers.push(lines.volunteer) }
+  Schedule { volunteers, needs: @needs }
 }
