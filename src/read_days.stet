@@ -19,6 +19,10 @@ pub type NamedDays = Map<Text, Definition>
 // A name doesn't keep the wording of its days, so using one is never ambiguous.
 pub data Definition { patterns: List<Pattern>, is_incomplete: Bool }
 
+pub spec fn are_complete(named: NamedDays) -> Bool {
+  every _, defined in named { not defined.is_incomplete }
+}
+
 pub fn weekday_named(word: Word) -> Weekday? {
   Weekday.all.first_where(day => word.text == day.name or word.text == day.short_name.lower_ascii())
 }
@@ -243,6 +247,7 @@ spec fn has_dates_read(patterns: [Pattern]) -> Bool {
 
 pub fn read_days(edit words: Words, named: NamedDays) -> Days {
   claim if succeeds { has_dates_read(result.patterns) }
+  claim if succeeds and are_complete(named) { not result.is_incomplete }
 
   word = words.peek()
   if word.looks_like_date() { return read_dates(edit words) }
@@ -280,6 +285,8 @@ pub fn read_definition(edit words: Words, named: NamedDays) -> Definition {
       every pattern in days.patterns { result.patterns.has(pattern) }
     }
   }
+
+  claim if succeeds and are_complete(named) { not result.is_incomplete }
 
   var patterns = List<Pattern>(), is_incomplete = false
   loop {

@@ -1,6 +1,6 @@
 // Reads what follows a volunteer's name.
 import ./calendar { Pattern }
-import ./read_days { NamedDays, read_days, read_excluded_days, weekday_named }
+import ./read_days { NamedDays, are_complete, read_days, read_excluded_days, weekday_named }
 import ./read_hours { read_hours }
 import ./schedule { Hours, Phrase, Slot, all_day }
 import ./small_hours { check_small_hours_of_line }
@@ -110,6 +110,8 @@ pub fn read_phrase(edit words: Words, named: NamedDays) -> Reading {
         or any exclusion in result.phrase.exclusions { exclusion.hours == hours }
     }
   }
+
+  claim if succeeds and are_complete(named) { not result.is_incomplete }
 
   days = read_days(edit words, named)
   if not words.eat(",") { fail words.peek().unexpected("a comma and the hours") }

@@ -1,7 +1,7 @@
 // Builds the schedule, a line at a time.
 import ./lines { LineMistake, check_characters, kind_of }
 import ./names { Name, check_name, label_of, name_key, read_heading }
-import ./read_days { Definition, NamedDays, read_definition }
+import ./read_days { Definition, NamedDays, are_complete, read_definition }
 import ./read_need { read_need }
 import ./read_phrase { Reading, read_away, read_phrase }
 import ./schedule { Need, Phrase, Schedule, Slot, Volunteer }
@@ -26,8 +26,7 @@ pub spec fn Roster.has_away(self, key: Text, away: Slot) -> Bool {
 }
 
 pub spec fn Roster.is_complete(self) -> Bool {
-  (every _, days in @named_days { not days.is_incomplete })
-    and every _, lines in @volunteers { not lines.is_incomplete }
+  are_complete(@named_days) and every _, lines in @volunteers { not lines.is_incomplete }
 }
 
 fn Roster.key_to_define(self, heading: Str) -> Text {
@@ -109,6 +108,13 @@ pub fn Roster.add_line(edit self, line: Str, number: Int) {
     }
   }
 
+  claim every need: Need {
+    @needs.has(need) == ((old @needs).has(need) or read_need returned need)
+  }
+
+  // Only a wrong line makes anything incomplete.
+  claim if (old self).is_complete() { @is_complete() }
+
   // Nobody is given hours under a name that's refused.
   claim before read_offer(_, _) {
     label_of(text) is :volunteer(name) and check_name(name) returned _
@@ -139,6 +145,8 @@ pub fn Roster.note_wrong_line(edit self, line: Str) {
     every away: Slot { @has_away(key, away) == (old self).has_away(key, away) }
   }
 
+  claim @needs == old @needs
+
   match kind_of(line) {
     :definition(heading, _) => {
       key = @key_to_define(heading) catch Mistake(_) { return }
@@ -161,6 +169,14 @@ pub fn Roster.ambiguous_away_lines(self) -> List<LineMistake> {
 }
 
 pub fn Roster.schedule(take self) -> Schedule {
+  claim result.needs == old @needs
+
+  // Everyone is in it, and nobody else.
+  claim every _, lines in old @volunteers { result.volunteers.has(lines.volunteer) }
+  claim every volunteer in result.volunteers {
+    any _, lines in old @volunteers { lines.volunteer == volunteer }
+  }
+
   var volunteers = List<Volunteer>()
   for _, lines in take @volunteers { volunteers.push(lines.volunteer) }
   Schedule { volunteers, needs: @needs }

@@ -49,7 +49,10 @@ pub fn VolunteerLines.ambiguous_away_lines(self) -> List<LineMistake> {
   offers = @volunteer.offers()
   runs = short_runs(offers)
   var mistakes = List<LineMistake>()
-  for written in @away_lines {
+  for at, written in @away_lines {
+    invariant mistakes.is_empty()
+      == every done in @away_lines[..at] { not may_mean_next_morning(done.away, offers, runs) }
+
     check_small_hours(written.away, offers, runs, written.spot) catch Mistake(mistake) {
       mistakes.push(LineMistake { number: written.number, line: written.line, mistake })
     }
