@@ -1,9 +1,13 @@
 # shifts
 
-Reads a file of volunteers' availability phrases, and lists each volunteer's dated shifts. It can
-also show who's on, and which hours are short of volunteers.
+`shifts` is a command for someone who coordinates volunteers, at a shelter for example. You write down
+when each volunteer can come, in phrases such as "every Friday, 10pm to 6am", and it lists their shifts
+with dates. It can also show who's on at each hour, and which hours are short of volunteers. When it
+finds a phrase that's malformed or ambiguous, it shows you the spot instead of guessing.
 
-`stet build` writes the program to tmp/main. Given examples/shelter.txt,
+## Listing the shifts
+
+Put the phrases in a text file, one on each line. This one is examples/shelter.txt:
 
 ```text
 # Winter crew
@@ -16,7 +20,8 @@ Chi: away 2026-12-20 through 2027-01-10
 Dev: 2027-01-09, 10pm to 6am, except 2am to 3am
 ```
 
-it prints:
+In this folder, run `stet build`, which writes the program to tmp/main. Then give the program the file,
+and the first and last days that you want listed:
 
 ```console
 $ tmp/main examples/shelter.txt --from 2026-12-14 --to 2027-01-17
@@ -37,10 +42,13 @@ Dev
   Sun 2027-01-10 03:00 to 06:00
 ```
 
-The span includes both dates, which can be in the years 0001 to 9998. A shift with any time in the
-span is listed whole. Times are what the local clock shows, even on a night when it changes.
+Ana's night on January 1 begins at midnight, because an exclusion removes only the time that it covers.
 
-If any line is wrong, no shifts are listed. `-` reads standard input:
+The days from `--from` to `--to` are called the *span*. It includes both dates, which can be in the
+years 0001 to 9998. A shift with any time in the span is listed whole. Times are what the local clock
+shows, even on a night when it changes.
+
+If any line is wrong, no shifts are listed. In this example, `-` in place of a file reads standard input:
 
 ```console
 $ echo 'Ana: every Friday, 10 to 6am' | tmp/main - --from 2027-01-04 --to 2027-01-10
@@ -49,12 +57,98 @@ $ echo 'Ana: every Friday, 10 to 6am' | tmp/main - --from 2027-01-04 --to 2027-0
                      ^^
 ```
 
-| Exit code | When |
+## The notation
+
+Case doesn't matter, and `#` begins a comment. Weekdays and months can be cut to three letters.
+There are four kinds of line:
+
+| Line | Meaning |
 |-|-|
-| 1 | A phrase is wrong. Nothing but the mistakes is printed, with any option. |
-| 2 | The command line is wrong, the file can't be read, or `--gaps` finds no `need` line. |
-| 3 | The output couldn't be written. |
-| 4 | `--gaps` found time that's short. |
+| `NAME: DAYS, HOURS` | A shift begins on each of the days. Any number of `, except EXCLUSION` may follow, and they apply to this line alone. |
+| `NAME: away DAYS` or `NAME: away DAYS from HOURS` | An exclusion from all of that volunteer's lines. A line above has to give them hours, which catches a misspelled name. |
+| `need NUMBER: DAYS, HOURS` | Asks for that many volunteers, as "Needs" explains below. |
+| `the WORD = DAYS, DAYS, ...` | Names some days, for the lines below. |
+
+### Names
+
+A volunteer's name begins with a letter or a digit, of any script. It can't contain `;`, which
+separates names in `--cover`, or the word `need`, `needs`, `needed` or `away`. So `// Ana:`,
+`We need 2:` and `Ana away:` are wrong lines, and don't put anyone on. Anything but a letter ends
+a word. So `Need-Smith` is refused, while `Needham` and `Hathaway` are names. Case and invisible
+characters don't matter.
+
+### Days
+
+| Write | For |
+|-|-|
+| `every day` | |
+| `every Monday and Friday through Sunday` | Each week. |
+| `every other Saturday and Sunday starting 2027-01-09` | The seven days from that date, not the next seven, and so on. The date has to be on the first weekday named. |
+| `the last Tuesday of each month`, `the first and third Monday of each month` | `first` to `fifth`, and `last`. A month with no fifth is passed over. |
+| `every July 4 and December 24 through January 1` | Each year. February 29 comes only in leap years. |
+| `2027-01-08 and 2027-02-01 through 2027-02-07` | Just those dates. |
+| `the holidays` | The days given that name. |
+
+`through` includes both ends. The five repeating forms may be followed by `starting DATE`,
+`ending DATE` or both, in that order. They give the first and last days on which the hours may begin.
+
+### Hours
+
+Write `all day`, or `TIME to TIME`, where a time is like `10pm`, `6:30am`, `22:00`, `06:30`, `noon` or
+`midnight`. HH:MM with no am or pm is on the 24-hour clock. An end that's earlier than the start is on
+the next day. For 24 hours, which is the most that one line can give, write `8am to 8am next day`.
+
+### Exclusions
+
+| Write | To remove |
+|-|-|
+| `except DAYS` | Those days, from midnight to midnight. Here a weekday needs no `every`. |
+| `except HOURS` | Those hours, every day. |
+| `except DAYS from HOURS` | Those hours, beginning on each of those days. |
+
+An exclusion removes only the time it covers, and its days are calendar days. So from
+`every Friday, 10pm to 6am`:
+
+- `except Saturday` leaves 10pm to midnight.
+- `except Friday` leaves midnight to 6am on Saturday.
+- `except Saturday from 2am to 3am` leaves two shifts.
+- `except 2027-01-08 from 10pm to 6am` removes that whole night.
+
+### Needs
+
+`need 2: every Friday, 6pm to 8am` asks for two volunteers, and may stand anywhere in the file. After
+the colon it's read as a volunteer's hours are, with named days and `except`, but never `away`. Where
+needs overlap, the largest applies, and they aren't added. Elsewhere the need is 0. The list of shifts
+leaves needs out.
+
+The number is in digits, from 1 to 999. Any other name that begins with `need` or `needs`, with no
+letter straight after, is a wrong line. So a slip such as `need two:`, `need2:` or `need-2:` doesn't
+become a volunteer. `Needham` is still a name.
+
+### What's refused as ambiguous
+
+| This | Could mean |
+|-|-|
+| `10`, `6:30`, `10:30 to 11pm` | Morning or evening. |
+| `10:30 to midnight`, `noon to 10:30` | Morning or evening. Such hours are accepted if they come to 12 or fewer, as `09:00 to noon` does, or say `next day`. |
+| `12am`, `12pm` | Noon or midnight. |
+| `midnight to 6am` | Either end of the day. Write `00:00 to 6am`, on the day that it begins. |
+| `8am to 8am` | No time, or 24 hours. |
+| `Friday` (unless it's after `except`), `December 24` | Once, or every time. |
+| `every other Friday`, with no `starting` | Either set of weeks. |
+| `every second Friday` | Alternate weeks, or a day of the month. |
+| `Monday through Monday`, `May 1 through May 1` | One day, or all of them. |
+| `1/8/2027` | January or August. |
+| `away` or `except` with both `through` and hours that go past midnight, as in `away 2027-01-08 through 2027-01-10 from 6pm to 9am` | Each night, or one stretch. For each night, use `and` or named days. For one stretch, exclude the first evening, the whole days and the last morning separately. |
+| An `except` whose last words are `starting DATE` or `ending DATE`, other than the `starting` that `every other` requires | A limit on the line, or on the exclusion. To limit the line, put it after the line's own days. To limit the exclusion, use named days. It's accepted in time away, and before `from HOURS`. |
+| `except Friday from 2am to 3am`, on Friday's overnight shift | Friday morning, or "Friday night". This is noticed when the weekdays alone show that the exclusion misses the shift. Otherwise the calendar day is used. |
+
+Time away is checked for "Friday night" against all of that volunteer's hours, above it and below,
+laid out by weekdays alone and without exclusions. Each line counts by itself. Shifts that touch or
+overlap, such as `every Friday, 10pm to midnight` and `every Saturday, 00:00 to 6am`, also count as one
+shift if their run, which the next section explains, is 24 hours or less. That check waits while any
+line of their hours is wrong, even for a bad character in its comment, since the time away may be meant
+for those hours. All other mistakes are still shown.
 
 ## Back-to-back and overlapping shifts
 
@@ -128,97 +222,16 @@ raise the alarm. If nothing is short, it prints only `no gaps` and exits with 0.
 That would mislead if the file had no `need` line, so then it prints nothing, says so on standard
 error and exits with 2. Giving both `--cover` and `--gaps` is a wrong command line.
 
-## The notation
+## Exit codes
 
-Case doesn't matter, and `#` begins a comment. Weekdays and months can be cut to three letters.
-There are four kinds of line:
+The program exits with 0 unless one of these applies.
 
-| Line | Meaning |
+| Exit code | When |
 |-|-|
-| `NAME: DAYS, HOURS` | A shift begins on each of the days. Any number of `, except EXCLUSION` may follow, and they apply to this line alone. |
-| `NAME: away DAYS` or `NAME: away DAYS from HOURS` | An exclusion from all of that volunteer's lines. A line above has to give them hours, which catches a misspelled name. |
-| `need NUMBER: DAYS, HOURS` | Asks for that many volunteers, as "Needs" explains below. |
-| `the WORD = DAYS, DAYS, ...` | Names some days, for the lines below. |
-
-### Names
-
-A volunteer's name begins with a letter or a digit, of any script. It can't contain `;`, which
-separates names in `--cover`, or the word `need`, `needs`, `needed` or `away`. So `// Ana:`,
-`We need 2:` and `Ana away:` are wrong lines, and don't put anyone on. A word is a whole run of
-letters, so `Needham` and `Hathaway` are names. Case and invisible characters don't matter.
-
-### Days
-
-| Write | For |
-|-|-|
-| `every day` | |
-| `every Monday and Friday through Sunday` | Each week. |
-| `every other Saturday and Sunday starting 2027-01-09` | The seven days from that date, not the next seven, and so on. The date has to be on the first weekday named. |
-| `the last Tuesday of each month`, `the first and third Monday of each month` | `first` to `fifth`, and `last`. A month with no fifth is passed over. |
-| `every July 4 and December 24 through January 1` | Each year. February 29 comes only in leap years. |
-| `2027-01-08 and 2027-02-01 through 2027-02-07` | Just those dates. |
-| `the holidays` | The days given that name. |
-
-`through` includes both ends. The five repeating forms may be followed by `starting DATE`,
-`ending DATE` or both, in that order. They give the first and last days on which the hours may begin.
-
-### Hours
-
-Write `all day`, or `TIME to TIME`, where a time is like `10pm`, `6:30am`, `22:00`, `06:30`, `noon` or
-`midnight`. HH:MM with no am or pm is on the 24-hour clock. An end that's earlier than the start is on
-the next day. For 24 hours, which is the most that one line can give, write `8am to 8am next day`.
-
-### Exclusions
-
-| Write | To remove |
-|-|-|
-| `except DAYS` | Those days, from midnight to midnight. Here a weekday needs no `every`. |
-| `except HOURS` | Those hours, every day. |
-| `except DAYS from HOURS` | Those hours, beginning on each of those days. |
-
-An exclusion removes only the time it covers, and its days are calendar days. So from
-`every Friday, 10pm to 6am`:
-
-- `except Saturday` leaves 10pm to midnight.
-- `except Friday` leaves midnight to 6am on Saturday.
-- `except Saturday from 2am to 3am` leaves two shifts.
-- `except 2027-01-08 from 10pm to 6am` removes that whole night.
-
-### Needs
-
-`need 2: every Friday, 6pm to 8am` asks for two volunteers, and may stand anywhere in the file. After
-the colon it's read as a volunteer's hours are, with named days and `except`, but never `away`. Where
-needs overlap, the largest applies, and they aren't added. Elsewhere the need is 0. The list of shifts
-leaves needs out.
-
-The number is in digits, from 1 to 999. Any other name that begins with `need` or `needs`, with no
-letter straight after, is a wrong line. So a slip such as `need two:`, `need2:` or `need-2:` doesn't
-become a volunteer. `Needham` is still a name.
-
-### What's refused as ambiguous
-
-| This | Could mean |
-|-|-|
-| `10`, `6:30`, `10:30 to 11pm` | Morning or evening. |
-| `10:30 to midnight`, `noon to 10:30` | Morning or evening. Such hours are accepted if they come to 12 or fewer, as `09:00 to noon` does, or say `next day`. |
-| `12am`, `12pm` | Noon or midnight. |
-| `midnight to 6am` | Either end of the day. Write `00:00 to 6am`, on the day that it begins. |
-| `8am to 8am` | No time, or 24 hours. |
-| `Friday` (unless it's after `except`), `December 24` | Once, or every time. |
-| `every other Friday`, with no `starting` | Either set of weeks. |
-| `every second Friday` | Alternate weeks, or a day of the month. |
-| `Monday through Monday`, `May 1 through May 1` | One day, or all of them. |
-| `1/8/2027` | January or August. |
-| `away` or `except` with both `through` and hours that go past midnight, as in `away 2027-01-08 through 2027-01-10 from 6pm to 9am` | Each night, or one stretch. For each night, use `and` or named days. For one stretch, exclude the first evening, the whole days and the last morning separately. |
-| An `except` whose last words are `starting DATE` or `ending DATE`, other than the `starting` that `every other` requires | A limit on the line, or on the exclusion. To limit the line, put it after the line's own days. To limit the exclusion, use named days. It's accepted in time away, and before `from HOURS`. |
-| `except Friday from 2am to 3am`, on Friday's overnight shift | Friday morning, or "Friday night". This is noticed when the weekdays alone show that the exclusion misses the shift. Otherwise the calendar day is used. |
-
-Time away is checked for "Friday night" against all of that volunteer's hours, above it and below,
-laid out by weekdays alone and without exclusions. Each line counts by itself, and each run of 24
-hours or less counts as one shift too, such as `every Friday, 10pm to midnight` with
-`every Saturday, 00:00 to 6am`. That check waits while any line of their hours is wrong, even for a
-bad character in its comment, since the time away may be meant for those hours. All other mistakes
-are still shown.
+| 1 | A phrase is wrong. Nothing but the mistakes is printed, with any option. |
+| 2 | The command line is wrong, the file can't be read, or `--gaps` finds no `need` line. |
+| 3 | The output couldn't be written. |
+| 4 | `--gaps` found time that's short. |
 
 ## Limits
 
@@ -258,88 +271,34 @@ are still shown.
 
 ## What's proved, and what's tested
 
+`stet prove` checks the proofs, which cover every input. `stet test --scripts` runs the tests.
+
+**The shifts are proved right, once the phrases have been read.** Every minute of the span that a
+volunteer offered, and that isn't excluded or away, is in one of their shifts, and no shift has a
+minute that wasn't offered, or is excluded or away. Shifts are split only where time was taken out,
+and are joined as described above. They're in order, with no repeats, and the span only chooses among
+them. Alternate weeks repeat every 14 days from their starting date. Days such as a month's last
+Tuesday, and yearly ranges across New Year's, are the right ones, and never come before their first
+date or after their last.
+
+**So are the cover and the gaps.** The cover gives each minute of the span its largest need and just
+the volunteers whom the list has on then, once each. Each minute that's short is in exactly one gap,
+with the right numbers, and no other minute is in any. A minute's answer is the same in every span that
+has it.
+
+**It's proved that what's read is kept.** Every line that isn't blank or a comment is read or refused,
+and the file is rejected just when a line is refused. The hours, exclusions, time away and needs that
+are read all reach the schedule, with hours and time away under the name found on their line.
+
+**Three exit codes are proved.** A rejected file gives exit code 1, and no
+list, cover or gaps. If printing one of those reports a failure, the code is 3. For an accepted file,
+it's 4 just when gaps were found and printed.
+
+**Reading and printing rightly are only tested.** That covers finding a line's name and words, what
+they mean, which names are the same, which lines are refused and where the error points, and all the
+printed text, including the total of time short. The tests use examples, and compare the list, the
+cover and the gaps of generated files, dated from December 2027 to March 2028, with a slow model's.
+Scripts try the built program on the widest span, large files and a full disk.
+
 The proofs trust Stet's own calendar and its splitting of text into lines. They don't rule out a
-crash: indexes and arithmetic that aren't proved safe are checked as the program runs.
-
-They also stop short of the output. The code that prints is proved to be handed just what was read and
-the span that was asked for, or the gaps found in them. That it then shows every volunteer, shift,
-stretch and gap, with the right text and total, is only tested.
-
-### Proved about shifts
-
-Once the phrases have been read, these hold for any volunteer and span:
-
-- Every minute of the span that was offered, and isn't excluded or away, is in a shift, and no shift
-  has a minute that wasn't offered or that's excluded or away. So joining never bridges a break.
-- A run of 24 hours or less is listed as one shift, from its first minute to its last. A longer run
-  is listed as the shifts that its lines give, and nothing else is listed.
-- Two listed shifts overlap or touch only if their run is longer than 24 hours.
-- What's left of a day's hours is split only where time was taken out.
-- The span only chooses the shifts that have a minute in it, and never changes one.
-- The shifts are in order, and none is there twice.
-- Days such as `every Friday` never come before their first date or after their last.
-- Alternate weeks are on for the first week and off for the second, and then repeat every 14 days.
-- A month's last Tuesday is the one whose next Tuesday is in another month, and its third has just
-  two before it. The same goes for the other weekdays and counts.
-- A yearly range, such as December 24 through January 1, has every day from its first date until its
-  last date next comes, across New Year's too, and no other day.
-
-### Proved about the cover and the gaps
-
-Once the phrases have been read, these hold for any volunteers, needs and span:
-
-- A minute's need is the largest of the needs that have it, or 0 if none does.
-- A volunteer is counted at a minute, once, exactly when the list gives them a shift that has it.
-  Those who are on are in the list's order.
-- The cover divides the span, from its first minute to its last, into stretches. Each has the right
-  need and people for all of its minutes, and lasts until one of those changes or the span ends.
-- Every minute of the span that has fewer volunteers than it needs is in exactly one gap, with the
-  right `need` and `have`, and no other minute is in any.
-- The gaps are in order, and two of them touch only if `need` or `have` differs.
-- A minute has the same need and people in every span that has it.
-- A file with no needs is never searched for gaps.
-
-### Proved about reading the file
-
-- Every line is looked at. One with anything but spaces before its comment is either refused, or read
-  as hours, time away, a need or a name for some days.
-- A line is accepted only if none of the words found in it is left over at its end.
-- The file is rejected if any line is refused, and only then.
-- A date that's read, such as one after `starting` or `ending`, is kept as a first or last day.
-- The days, hours and exclusions that are read stay in their phrase, and a name for some days has all
-  the days that it lists.
-- Hours and time away are kept under the name found on their line, and no other, and no later line
-  removes them.
-- Every need that's read is kept, with its number and its phrase, and there are no others.
-- A volunteer's hours are read only once the name on their line has passed the check of names, and
-  the hours of each `away` and `except` that's accepted have passed the check for `through`. What
-  those checks notice is only tested.
-- In a file that's accepted, each `away` line has passed the "Friday night" check with all of that
-  volunteer's lines, above it and below, and the runs found in them. Finding those runs, and what
-  that check notices, are only tested.
-
-These say that what's read is kept, and not that it's read rightly. It's only tested that a line's
-name and all of its words are found, that they get the right meaning, that every weekday in a list is
-kept, that a name such as `the holidays` finds its days, and that the right lines are refused.
-
-### Proved about the exit code
-
-- If the file is rejected, no list, cover or gaps are printed, and the exit code is 1.
-- If printing the list, the cover or the gaps reports a failure, it's 3.
-- Once the file is accepted, it's 4 just when gaps were found and printed. It's 0 just when the list
-  or the cover was printed, or `--gaps` found none and its answer was printed.
-
-### Only tested
-
-| What | How |
-|-|-|
-| What a phrase means, and the layout of the list | Generated files are run through the command, and the output is compared with a slow model's. They have several volunteers, every form of days, `starting` and `ending`, `and` lists, named days, both clocks and `away` lines. Their dates are all from December 2027 to March 2028, and examples cover other years. Shifts that are crowded into four days are compared with the model in every span around them. |
-| The lines of `--cover` and `--gaps`, and the total | The same kind of files, with needs, are compared with a model that marks every minute. Examples cover the span's edges, handovers and a missing `need` line. |
-| Which lines are needs, and their numbers | Examples. |
-| Which lines are refused | Examples of each refusal. Pairs of times on both clocks, and weekly "Friday night" exclusions, are compared with the rules above. Leaving off an am or pm never makes hours longer, unless both times are then HH:MM. |
-| Slips in names and time off | Generated names, generated days and hours after `away` and `except`, and time away beside generated runs, are compared with the rules above. |
-| That a right line isn't blamed for another's mistake | Each line of a generated file is spoiled in turn, and the other lines' errors are compared with what they were. |
-| Splitting a line into words | Generated text, of which only the spaces may be lost. |
-| Which names are the same volunteer or the same days, and how a name is shown | Examples, and respelled names. |
-| Showing each mistake, with carets at its spot | Examples, and garbled phrases. |
-| The widest span, a large file, a year's cover and gaps for 1,000 volunteers, and a full disk | Scripts that run the built program. |
+crash, since indexes and arithmetic that aren't proved safe are checked as the program runs.
