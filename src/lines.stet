@@ -13,15 +13,14 @@ pub const byte_order_mark = "\u{feff}"
 // Bytes that aren't UTF-8 become `replacement_char`, so that an error can point to them.
 pub fn text_of(file: [u8]) -> Text { file.utf8_lossy().replace(byte_order_mark, "") }
 
-// Most lines have only these, and needn't be decoded to be checked.
+// Most lines have only these, which needn't be decoded to be checked.
 const printable_ascii = ascii_set_where(c => c is ' '..='~')
 
 // This covers comments too, since a stray CR in one would hide the phrase after it.
 pub fn check_characters(line: Str) {
-  if line.skip(0, printable_ascii) == line.size { return }
-
-  for (at, c) in unicode.char_indices(line) {
-    spot = Spot { start: at, end: at + c.utf8_size() }
+  skipped = line.skip(0, printable_ascii)
+  for (at, c) in unicode.char_indices(line[skipped..]) {
+    spot = Spot { start: skipped + at, end: skipped + at + c.utf8_size() }
     if c == replacement_char { fail Mistake { spot, message: "this isn't valid UTF-8" } }
     if c != '\t' and c.is_unsafe_to_print() {
       fail Mistake { spot, message: "this is a control character, U+{Int(c).hex(4).upper_ascii()}" }
@@ -41,7 +40,8 @@ pub type LineKind =
 // Skips a line's name or heading, and the : or = that ends it.
 fn words_after(start: Str, line: Str) -> Words { Words(line, skipped: line[..start.size + 1]) }
 
-pub fn kind_of(line: Str) -> LineKind {
+// It's inline because a call would be much of the work for a blank line.
+pub inline fn kind_of(line: Str) -> LineKind {
   (text, _) = line.cut('#')
   if text.chars.all(c => c.is_space()) { return :blank }
   if text.cut('=') is (heading, some(_)) and not heading.has(':') {

@@ -31,6 +31,11 @@ test "damaged text is refused, even in a comment" {
   expect mistakes_in(['Z', 'o', 0xeb, ':']) == "1 [\u{fffd}] this isn't valid UTF-8"
 }
 
+test "the first control character is pointed to, whatever comes before it" {
+  before = each("", "# crew", "Zoë", "美咲: every day", "#\tnight crew")
+  expect mistakes_in("{before}\u{202e} \u{7}") == "1 [\u{202e}] this is a control character, U+202E"
+}
+
 test "a stray = in a phrase is pointed to, and doesn't make it a definition" {
   expect mistakes_in("Ana: every Friday = all day").starts_with("1 [=] expected a comma")
 }

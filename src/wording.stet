@@ -53,6 +53,8 @@ pub fn check_closing_bound(wording: Wording) {
   }
 }
 
+const most_words_in_bound = 4  // starting DATE ending DATE
+
 // Stray words are those that the readers left before the next comma. The line is wrong if it has
 // any, so this only chooses its error. "10pm to 6am through Sunday" and "2027-01-09 ending
 // 2027-01-31" are the same slips as above, and get the same advice.
@@ -63,7 +65,9 @@ pub fn Wording.note_strays(edit self, strays: [Word]) {
   @bound = @stray_bound(strays)
 
   // In "the ending 2027-01-31", the keyword was taken for a name.
-  if @bound is none and @name is some(name) { @bound = @stray_bound([name] + strays) }
+  if @bound is none and @name is some(name) and strays.size < most_words_in_bound {
+    @bound = @stray_bound([name] + strays)
+  }
 }
 
 fn stray_through(strays: [Word]) -> Spot? {
