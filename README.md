@@ -290,15 +290,16 @@ has it.
 and the file is rejected just when a line is refused. The hours, exclusions, time away and needs that
 are read all reach the schedule, with hours and time away under the name found on their line.
 
-**Three exit codes are proved.** A rejected file gives exit code 1, and no
-list, cover or gaps. If printing one of those reports a failure, the code is 3. For an accepted file,
-it's 4 just when gaps were found and printed.
+**Three exit codes are proved.** A rejected file gives exit code 1, and no list, cover or gaps. If
+printing one of those reports a failure, the code is 3. For an accepted file, it's 4 just when gaps
+were found and printed.
 
 **Reading and printing rightly are only tested.** That covers finding a line's name and words, what
-they mean, which names are the same, which lines are refused and where the error points, and all the
-printed text, including the total of time short. The tests use examples, and compare the list, the
-cover and the gaps of generated files, dated from December 2027 to March 2028, with a slow model's.
-Scripts try the built program on the widest span, large files and a full disk.
+they mean, which names are the same, and which lines are refused and where the error points. It also
+covers the printed text: that every volunteer, shift, line of cover and gap is shown, with the right
+total of time short. The tests use examples, and compare the list, the cover and the gaps of generated
+files, dated from December 2027 to March 2028, with a slow model's. Scripts try the built program on
+the widest span, large files and a full disk.
 
 The proofs trust Stet's own calendar and its splitting of text into lines. They don't rule out a
 crash, since indexes and arithmetic that aren't proved safe are checked as the program runs.
